@@ -10,6 +10,8 @@ pub const capacity = 40 * liter
 // The bottom of the pot, which neither the ladle nor the fire can take.
 pub const dregs = 4 * liter
 
+pub const bowl_size = 400 * gram
+
 pub type Amount = Int where 0 <= it <= capacity
 
 // `pace` is how many hours over embers one hour is worth, and `steam` is the water lost in an hour.
@@ -35,9 +37,20 @@ pub fn Stew.weight(self) -> Int { @water + @batches.sum(batch => batch.amount) }
 
 pub spec fn weight_of(stew: Stew) -> Int { stew.water + stew.batches.sum(batch => batch.amount) }
 
+pub spec fn amount_of(batches: [Batch], ingredient: Ingredient) -> Int {
+  batches.sum(batch => if batch.ingredient == ingredient { batch.amount } else { 0 })
+}
+
 pub type Pot { pub readonly stew: Stew }
   // The pot never empties, and never overflows.
   claim dregs <= @stew.water + @stew.batches.sum(batch => batch.amount) <= capacity
+
+  // Nothing can be picked back out.
+  claim every method except [ladle] {
+    every ingredient: Ingredient {
+      amount_of(@stew.batches, ingredient) >= amount_of((old self).stew.batches, ingredient)
+    }
+  }
 
 // The pot as Gran left it.
 pub fn Pot.inherited() -> Pot {
@@ -95,4 +108,70 @@ pub fn Pot.cook_for_an_hour(edit self, heat: Heat) {
     water: @stew.water - steam,
     batches: @stew.batches.map(batch => batch.after_hour(heat)),
   }
+}
+
+// Whether `part` is a bowl's share of `amount`, in a pot of this weight, rounded up or down.
+spec fn is_fair_share(part: Int, amount: Int, weight: Int) -> Bool {
+  -weight < part * weight - amount * bowl_size < weight
+}
+
+// Whether `was` has been split into `served` and `left`, with nothing else about it changed.
+spec fn is_split(was: Batch, served: Batch, left: Batch) -> Bool {
+  served.amount + left.amount == was.amount
+    and served == Batch { ..was, amount: served.amount }
+    and left == Batch { ..was, amount: left.amount }
+}
+
+pub fn Pot.bowls_left(self) -> Size { (@stew.weight() - dregs) / bowl_size }
+
+// The bowl has an entry for every batch in the pot, even where its share rounds to nothing.
+pub fn Pot.ladle(edit self) -> Stew {
+  require @bowls_left() > 0
+
+  spec was = old @stew
+  claim weight_of(result) == bowl_size
+  claim result.batches.size == was.batches.size == @stew.batches.size
+
+  // The bowl holds exactly what left the pot.
+  claim result.water + @stew.water == was.water
+  claim every at, batch in was.batches { is_split(batch, result.batches[at], @stew.batches[at]) }
+
+  // It takes the same share of everything, to within a milligram.
+  claim is_fair_share(result.water, was.water, weight_of(was))
+  claim every at, batch in was.batches {
+    is_fair_share(result.batches[at].amount, batch.amount, weight_of(was))
+  }
+
+  // What one share loses to rounding is carried to the next, so that the bowl is exactly full.
+  weight = @stew.weight()
+  var served = List<Batch>(), left = List<Batch>(), carry = 0
+  for at, batch in @stew.batches {
+    invariant 0 <= carry < weight and served.size == at and left.size == at
+    invariant served.sum(b => b.amount) * weight + carry
+      == bowl_size * @stew.batches[..at].sum(b => b.amount)
+    invariant served.sum(b => b.amount) + left.sum(b => b.amount)
+      == @stew.batches[..at].sum(b => b.amount)
+    invariant every i in 0..at { is_split(@stew.batches[i], served[i], left[i]) }
+    invariant every i in 0..at {
+      is_fair_share(served[i].amount, @stew.batches[i].amount, weight)
+    }
+
+    due = batch.amount * bowl_size + carry
+    share = due / weight
+    carry = due % weight
+    served.push(Batch { ..batch, amount: share })
+    left.push(Batch { ..batch, amount: batch.amount - share })
+  }
+
+  water = bowl_size - served.sum(batch => batch.amount)
+  @stew = Stew { water: @stew.water - water, batches: left }
+  Stew { water, batches: served }
+}
+
+// Drops the entries of batches that have been served to the last milligram.
+pub fn Pot.forget_finished(edit self) {
+  claim @stew.batches == (old @stew.batches).filter(batch => batch.amount > 0)
+  claim @stew.water == old @stew.water
+
+  @stew.batches.retain(batch => batch.amount > 0)
 }

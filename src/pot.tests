@@ -48,3 +48,46 @@ test "the pot fills to the brim" {
   pot.pour(pot.room())
   expect pot.stew.weight() == 40 * liter
 }
+
+test "a bowl from a full pot takes a hundredth of everything" {
+  var pot = Pot.inherited()
+  pot.add(:turnips, 3 * kilogram, 1)
+  pot.pour(pot.room())
+  bowl = pot.ladle()
+  expect bowl.batches.map(batch => batch.amount)
+    == [40_000, 1200, 12_000, 7000, 11_000, 9000, 30_000]
+  expect bowl.water == 289_800
+  expect pot.stew.weight() == 39_600 * gram
+}
+
+test "the ladle stops at the bottom of the pot" {
+  var pot = Pot.inherited()
+  while pot.bowls_left() > 0 { expect pot.ladle().weight() == bowl_size }
+  expect dregs <= pot.stew.weight() < dregs + bowl_size
+}
+
+test "a batch is forgotten only once all of it has been served" {
+  var pot = Pot.inherited()
+  pot.add(:pepper, 1, 1)
+  pot.forget_finished()
+  expect pot.stew.batches.size == 7
+
+  while pot.stew.batches[6].amount > 0 {
+    pot.pour(pot.room())
+    _ = pot.ladle()
+  }
+
+  pot.forget_finished()
+  expect pot.stew.batches.size == 6
+}
+
+// The oldest batch's share is always rounded down.
+test "a trace of Gran's stock outlasts any number of bowls" {
+  var pot = Pot.inherited()
+  for _ in 0..5000 {
+    pot.pour(pot.room())
+    _ = pot.ladle()
+  }
+
+  expect 0 < pot.stew.batches[0].amount < 100
+}
