@@ -22,7 +22,13 @@ pub table Heat | pace: Size | steam: Amount {
 }
 
 // What's left of one thing that went in on one day. Gran's went in on day 0.
-pub data Batch { ingredient: Ingredient, day: Size, amount: Amount, cooked: Size = 0 }
+pub data Batch {
+  ingredient: Ingredient,
+  day: Size,
+  amount: Amount,
+  cooked: Size = 0,    // in hours over embers
+  scorched: Size = 0,  // in hours
+}
 
 pub fn Batch.stage(self) -> Stage { @ingredient.stage_after(@cooked) }
 
@@ -108,6 +114,17 @@ pub fn Pot.cook_for_an_hour(edit self, heat: Heat) {
     water: @stew.water - steam,
     batches: @stew.batches.map(batch => batch.after_hour(heat)),
   }
+}
+
+// Marks everything that's in the pot now with an hour's burning, which it never loses.
+pub fn Pot.scorch(edit self) {
+  claim @stew.water == old @stew.water
+  claim @stew.batches.size == (old @stew.batches).size
+  claim every at, was in old @stew.batches {
+    @stew.batches[at] == Batch { ..was, scorched: @stew.batches[at].scorched }
+  }
+
+  @stew.batches = @stew.batches.map(batch => Batch { ..batch, scorched: batch.scorched + 1 })
 }
 
 // Whether `part` is a bowl's share of `amount`, in a pot of this weight, rounded up or down.

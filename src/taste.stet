@@ -108,6 +108,11 @@ pub fn main_source(stew: Stew, flavor: Flavor) -> Batch? {
     .max_by(batch => (given_by[Int(batch.ingredient)], contribution(batch, flavor)))
 }
 
+// How burnt the stew tastes, on the same scale as a flavor.
+pub fn burnt(stew: Stew) -> Int {
+  stew.batches.sum(batch => 4 * batch.amount * batch.scorched) / stew.weight()
+}
+
 pub type Thickness = watery | brothy | hearty | thick | stodgy
 
 pub fn body(stew: Stew) -> Int {

@@ -1,0 +1,31 @@
+import ./pot { kilogram, liter }
+
+fn burn(edit stewing: Pot, hours: Int, heat: Heat) {
+  for _ in 0..hours { _ = burn_for_an_hour(edit stewing, heat) }
+}
+
+fn with_barley(kilograms: Int) -> Pot {
+  var stewing = Pot.inherited()
+  stewing.add(:barley, kilograms * kilogram, 1)
+  burn(edit stewing, 14, :embers)
+  stewing
+}
+
+test "the thicker the stew, the less heat it can take" {
+  expect [0, 2, 6].map(barley => taste.thickness(with_barley(barley).stew))
+    == [:brothy, :thick, :stodgy]
+  expect Heat.all.map(heat => catches(with_barley(0).stew, heat)) == [false, false, false]
+  expect Heat.all.map(heat => catches(with_barley(2).stew, heat)) == [false, false, true]
+  expect Heat.all.map(heat => catches(with_barley(6).stew, heat)) == [false, true, true]
+}
+
+test "a burnt taste stays, and can only be thinned" {
+  var stewing = with_barley(2)
+  expect taste.burnt(stewing.stew) == 0
+  burn(edit stewing, 10, :boil)
+  expect taste.burnt(stewing.stew) == 16
+  burn(edit stewing, 48, :embers)
+  expect taste.burnt(stewing.stew) == 17
+  stewing.pour(15 * liter)
+  expect taste.burnt(stewing.stew) == 10
+}
