@@ -1,0 +1,154 @@
+// What a guest makes of a bowl. Nothing here can see anything but the guest and the bowl.
+import ./guests { Guest, tastes }
+import ./pantry { Ingredient, Stage }
+import ./pot { Stew, gram }
+import ./taste { Flavor }
+
+// `pence` is what's paid for each bowl. Even the worst is paid for, so an inn can always recover.
+pub table Verdict | pence: Size {
+  disgusted       | 1
+  unimpressed     | 2
+  content         | 3
+  pleased         | 4
+  delighted       | 6
+}
+
+// Something that a guest noticed in the bowl.
+pub type Remark =
+  | loved(Flavor)
+  | liked(Flavor)
+  | favorite(Ingredient)
+  | right_thickness
+  | rich
+  | deep
+  | missed(Flavor)
+  | disliked(Flavor)
+  | hated(Flavor)
+  | too_much(Flavor)
+  | too_thin
+  | too_thick
+  | nothing_to_chew
+  | needs_salt
+  | bland
+  | bitter
+  | burnt
+  | raw(Ingredient)
+
+pub table points(remark: Remark) -> Int {
+  :loved(_)                                       => 3
+  :favorite(_)                                    => 2
+  :liked(_) or :right_thickness or :rich or :deep => 1
+  :missed(_) or :disliked(_) or :nothing_to_chew or :needs_salt => -1
+  :too_thin or :too_thick or :bitter              => -2
+  :hated(_) or :too_much(_) or :bland             => -3
+  :burnt or :raw(_)                               => -4
+}
+
+// The levels at which a guest notices a flavor, finds it strong, and can taste nothing else.
+pub const noticeable = 15
+pub const strong = 30
+
+pub table overpowering(flavor: Flavor) -> Int {
+  :salty  => 45
+  :savory => 100
+  else    => 70
+}
+
+// It takes this much of one ingredient in a bowl to notice it. Seasonings are never so much.
+const mouthful = 12 * gram
+
+fn amount_where(bowl: Stew, ingredient: Ingredient, stage: Stage) -> Int {
+  bowl.batches.sum(batch => {
+    if batch.ingredient == ingredient and batch.stage() == stage { batch.amount } else { 0 }
+  })
+}
+
+pub fn is_undercooked(bowl: Stew) -> Bool { taste.percent_at(bowl, :raw) >= 3 }
+pub fn is_burnt(bowl: Stew) -> Bool { taste.burnt(bowl) >= 10 }
+
+// What anyone at all would say of this bowl.
+pub fn common_remarks(bowl: Stew) -> List<Remark> {
+  var remarks = List<Remark>()
+  if is_burnt(bowl) { remarks.push(:burnt) }
+  if is_undercooked(bowl) {
+    rawest = Ingredient.all.max_by(ingredient => amount_where(bowl, ingredient, :raw))
+    remarks.push(:raw(rawest else panic("there are ingredients")))
+  }
+
+  for flavor in Flavor.all {
+    if taste.level(bowl, flavor) >= overpowering(flavor) { remarks.push(:too_much(flavor)) }
+  }
+
+  if Flavor.all.sum(flavor => taste.level(bowl, flavor)) < 50 { remarks.push(:bland) }
+  if taste.level(bowl, :bitter) >= noticeable { remarks.push(:bitter) }
+  if taste.level(bowl, :salty) < 10 { remarks.push(:needs_salt) }
+  if taste.percent_at(bowl, :tender) < 6 { remarks.push(:nothing_to_chew) }
+  if taste.level(bowl, :savory) >= strong { remarks.push(:rich) }
+
+  melted = Ingredient.all.count(each => amount_where(bowl, each, :dissolved) >= mouthful / 3)
+  if melted >= 6 { remarks.push(:deep) }
+
+  remarks
+}
+
+// What only someone of these tastes would say of it.
+fn personal_remarks(guest: Guest, bowl: Stew) -> List<Remark> {
+  // A guest only praises their own favorite, and only if the bowl really holds some.
+  claim every praised: Ingredient {
+    if result.has(:favorite(praised)) {
+      praised == tastes(guest).favorite
+        and bowl.batches.any(batch => batch.ingredient == praised and batch.amount > 0)
+    }
+  }
+
+  wants = tastes(guest)
+  var remarks = List<Remark>()
+
+  loved = taste.level(bowl, wants.loves)
+  if loved < noticeable {
+    remarks.push(:missed(wants.loves))
+  } else if loved < strong {
+    remarks.push(:liked(wants.loves))
+  } else if loved < overpowering(wants.loves) {
+    remarks.push(:loved(wants.loves))
+  }
+
+  hated = taste.level(bowl, wants.hates)
+  if hated >= strong {
+    remarks.push(:hated(wants.hates))
+  } else if hated >= noticeable {
+    remarks.push(:disliked(wants.hates))
+  }
+
+  if amount_where(bowl, wants.favorite, :tender) >= mouthful {
+    remarks.push(:favorite(wants.favorite))
+  }
+
+  // One step from their liking passes without a word.
+  steps_too_thick = Int(taste.thickness(bowl)) - Int(wants.thickness)
+  if steps_too_thick == 0 { remarks.push(:right_thickness) }
+  if steps_too_thick < -1 { remarks.push(:too_thin) }
+  if steps_too_thick > 1 { remarks.push(:too_thick) }
+
+  remarks
+}
+
+pub fn remarks(guest: Guest, bowl: Stew) -> List<Remark> {
+  personal_remarks(guest, bowl) + common_remarks(bowl)
+}
+
+fn verdict_for(score: Int) -> Verdict {
+  if score <= -4 { return :disgusted }
+  if score <= -1 { return :unimpressed }
+  if score <= 2 { return :content }
+  if score <= 5 { return :pleased }
+  :delighted
+}
+
+pub fn judge(guest: Guest, bowl: Stew) -> Verdict uses nothing {
+  // Nobody is content with raw or burnt food, however well the rest suits them.
+  claim if is_undercooked(bowl) or is_burnt(bowl) { result is :disgusted | :unimpressed }
+
+  score = remarks(guest, bowl).sum(remark => points(remark))
+  verdict_for(if is_undercooked(bowl) or is_burnt(bowl) { min(score, -1) } else { score })
+}
