@@ -1,0 +1,63 @@
+// The state of a game, and all that the player can do to it.
+import ./market
+import ./pantry { Ingredient }
+import ./pot { Batch, Heat, Pot, liter }
+
+pub type Count = Int where it >= 1
+
+pub type Inn {
+  pub readonly seed: u64,  // It decides the prices and who's on the road.
+  pub readonly day: Size = 1,
+  pub readonly purse: Size = 40,  // in pence
+  pub readonly heat: Heat = :simmer,
+  pub readonly pot: Pot,
+}
+
+pub type Refusal = not_for_sale | no_room | too_dear(price: Size)
+
+pub fn Inn.new(seed: u64) -> Inn { Inn { seed, pot: Pot.inherited() } }
+
+// What's bought goes straight into the pot.
+pub fn Inn.buy(edit self, ingredient: Ingredient, lots: Count) {
+  spec was = old self
+  claim if fails { identical(self, was) }
+
+  // The player pays the posted price and gets what they paid for, if they have the money and room.
+  claim if market.offer(was.seed, was.day, ingredient) is some(posted) {
+    succeeds == (lots * posted.price <= was.purse and lots * posted.amount <= was.pot.room())
+      and if succeeds {
+        @purse == was.purse - lots * posted.price
+          and @pot.stew.water == was.pot.stew.water
+          and @pot.stew.batches
+            == was.pot.stew.batches
+              + [Batch { ingredient, day: was.day, amount: lots * posted.amount }]
+      }
+  } else {
+    fails
+  }
+
+  offer = market.offer(@seed, @day, ingredient) else fail Refusal.not_for_sale
+  if lots > @pot.room() / offer.amount { fail Refusal.no_room }
+  price = lots * offer.price
+  if price > @purse { fail Refusal.too_dear(price) }
+
+  @purse -= price
+  @pot.add(ingredient, lots * offer.amount, @day)
+}
+
+// Water is free.
+pub fn Inn.add_water(edit self, liters: Count) {
+  claim fails == (liters * liter > (old self).pot.room())
+  claim if fails { identical(self, old self) }
+  claim if succeeds { @pot.stew.water == old @pot.stew.water + liters * liter }
+  claim @purse == old @purse and @pot.stew.batches == old @pot.stew.batches
+
+  if liters > @pot.room() / liter { fail Refusal.no_room }
+  @pot.pour(liters * liter)
+}
+
+pub fn Inn.set_heat(edit self, heat: Heat) {
+  claim identical(self, Inn { ..old self, heat })
+
+  @heat = heat
+}

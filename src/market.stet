@@ -1,0 +1,65 @@
+// What's for sale each morning, and at what price.
+import random
+import ./pantry { Ingredient }
+import ./pot { Amount, gram, kilogram }
+
+pub type Price = Int where 1 <= it <= 100  // in pence
+pub type LotSize = Int where 1 <= it <= kilogram
+
+// Things are sold in whole lots.
+pub data Lot { amount: LotSize, usual_price: u8 } where 2 <= usual_price <= 50
+
+pub table lot(ingredient: Ingredient) -> Lot? {
+  :turnips   => Lot { amount: kilogram, usual_price: 2 }
+  :cabbage   => Lot { amount: kilogram, usual_price: 4 }
+  :potatoes  => Lot { amount: kilogram, usual_price: 4 }
+  :carrots   => Lot { amount: kilogram, usual_price: 6 }
+  :onions    => Lot { amount: kilogram, usual_price: 6 }
+  :apples    => Lot { amount: kilogram, usual_price: 8 }
+  :mushrooms => Lot { amount: 500 * gram, usual_price: 10 }
+  :barley    => Lot { amount: 500 * gram, usual_price: 4 }
+  :beans     => Lot { amount: kilogram, usual_price: 6 }
+  :bones     => Lot { amount: kilogram, usual_price: 6 }
+  :eel       => Lot { amount: 500 * gram, usual_price: 8 }
+  :bacon     => Lot { amount: 500 * gram, usual_price: 16 }
+  :mutton    => Lot { amount: kilogram, usual_price: 22 }
+  :thyme     => Lot { amount: 100 * gram, usual_price: 8 }
+  :pepper    => Lot { amount: 50 * gram, usual_price: 14 }
+  :salt      => Lot { amount: 50 * gram, usual_price: 2 }
+  :stock     => none
+}
+
+pub type Supply = glut | usual | scarce
+
+pub data Offer { ingredient: Ingredient, amount: LotSize, price: Price, supply: Supply }
+
+fn price_at(lot: Lot, supply: Supply, percent: Int) -> Price {
+  match supply {
+    :glut => lot.usual_price / 2
+    :usual => (Int(lot.usual_price) * percent + 50) / 100
+    :scarce => Int(lot.usual_price) * 2
+  }
+}
+
+// Each day one thing is half its usual price, one is double, and the rest drift a little.
+pub fn offers(seed: u64, day: Size) -> List<Offer> {
+  var rng = random.stream(seed, 2 * day)  // The road has the odd streams.
+  var wares = Ingredient.all.filter_map(ingredient => (ingredient, try lot(ingredient)))
+  rng.shuffle(edit wares)
+
+  // Every inn's story begins with cheap turnips.
+  if day == 1 { wares.sort_by(ware => ware.0 != :turnips) }
+
+  var offered = List<Offer>()
+  for at, (ingredient, lot) in wares {
+    supply: Supply = if at == 0 { :glut } else if at == 1 { :scarce } else { :usual }
+    price = price_at(lot, supply, rng.between(80, 120))
+    offered.push(Offer { ingredient, amount: lot.amount, price, supply })
+  }
+
+  offered.sorted_by(offer => Int(offer.ingredient))
+}
+
+pub fn offer(seed: u64, day: Size, ingredient: Ingredient) -> Offer? {
+  offers(seed, day).first_where(offer => offer.ingredient == ingredient)
+}
