@@ -1,5 +1,6 @@
 // What the fire does to the pot, hour by hour.
-import ./pot { Heat, Pot, Stew }
+import ./pantry { Ingredient }
+import ./pot { Heat, Pot, Stew, amount_of }
 import ./taste
 
 // Whether the stew sticks to the bottom and burns at this heat.
@@ -11,10 +12,26 @@ pub fn catches(stew: Stew, heat: Heat) -> Bool {
   }
 }
 
+// The inn's hours. The fire is at the player's heat between them, and banked to embers overnight.
+pub const dawn = 6
+pub const closing_time = 22
+
 // Returns whether the stew caught.
 pub fn burn_for_an_hour(edit pot: Pot, heat: Heat) -> Bool {
+  claim every ingredient: Ingredient {
+    amount_of(pot.stew.batches, ingredient) == amount_of(old pot.stew.batches, ingredient)
+  }
+
   caught = catches(pot.stew, heat)
   if caught { pot.scorch() }
   pot.cook_for_an_hour(heat)
   caught
+}
+
+pub fn pass_the_night(edit pot: Pot) {
+  claim every ingredient: Ingredient {
+    amount_of(pot.stew.batches, ingredient) == amount_of(old pot.stew.batches, ingredient)
+  }
+
+  for _ in closing_time..24 + dawn { _ = burn_for_an_hour(edit pot, :embers) }
 }

@@ -152,6 +152,10 @@ pub fn Pot.ladle(edit self) -> Stew {
   // The bowl holds exactly what left the pot.
   claim result.water + @stew.water == was.water
   claim every at, batch in was.batches { is_split(batch, result.batches[at], @stew.batches[at]) }
+  claim every ingredient: Ingredient {
+    amount_of(result.batches, ingredient) + amount_of(@stew.batches, ingredient)
+      == amount_of(was.batches, ingredient)
+  }
 
   // It takes the same share of everything, to within a milligram.
   claim is_fair_share(result.water, was.water, weight_of(was))
@@ -189,6 +193,9 @@ pub fn Pot.ladle(edit self) -> Stew {
 pub fn Pot.forget_finished(edit self) {
   claim @stew.batches == (old @stew.batches).filter(batch => batch.amount > 0)
   claim @stew.water == old @stew.water
+  claim every ingredient: Ingredient {
+    amount_of(@stew.batches, ingredient) == amount_of(old @stew.batches, ingredient)
+  }
 
   @stew.batches.retain(batch => batch.amount > 0)
 }

@@ -1,0 +1,34 @@
+import ./pot { kilogram }
+
+test "every party is fed, in order of arrival" {
+  var stewing = Pot.inherited()
+  service = run(edit stewing, :simmer, Guest.all.reversed())
+  expect service.visits.size == 12
+  expect service.visits.map(visit => visit.guest.hour).is_sorted()
+  expect service.visits.all(visit => visit.bowls.size == visit.guest.bowls)
+  expect service.turned_away.is_empty() and service.caught_at is none
+}
+
+test "a guest gets the stew as it is when they arrive" {
+  var stewing = Pot.inherited()
+  stewing.add(:mutton, 2 * kilogram, 1)
+  [noon, evening] = run(edit stewing, :simmer, [:hob, :gudrun]).visits else panic("two came")
+  expect verdict.is_undercooked(noon.bowls[0])
+  expect not verdict.is_undercooked(evening.bowls[0])
+}
+
+test "when the pot runs low, one party goes short and the next goes without" {
+  var stewing = Pot.inherited()
+  while stewing.bowls_left() > 6 { _ = stewing.ladle() }
+  service = run(edit stewing, :embers, [:hob, :brask, :fen])
+  expect service.visits.map(visit => (visit.guest, visit.bowls.size)) == [(:hob, 3), (:brask, 2)]
+  expect service.turned_away == [:fen]
+  expect service.takings()
+    == 3 * service.visits[0].verdict().pence + 2 * service.visits[1].verdict().pence
+}
+
+test "the hour at which the stew catches is noted" {
+  var stewing = Pot.inherited()
+  stewing.add(:barley, 3 * kilogram, 1)
+  expect run(edit stewing, :boil, []).caught_at == 10
+}
