@@ -16,6 +16,13 @@ pub fn catches(stew: Stew, heat: Heat) -> Bool {
 pub const dawn = 6
 pub const closing_time = 22
 
+// What a day's wood costs, in pence. Embers need only sticks from the hedge.
+pub table firewood(heat: Heat) -> Size {
+  :embers => 0
+  :simmer => 5
+  :boil   => 12
+}
+
 // Returns whether the stew caught.
 pub fn burn_for_an_hour(edit pot: Pot, heat: Heat) -> Bool {
   claim every ingredient: Ingredient {

@@ -1,7 +1,11 @@
 // The state of a game, and all that the player can do to it.
+import ./guests { Guest }
+import ./hearth
 import ./market
 import ./pantry { Ingredient }
-import ./pot { Batch, Heat, Pot, liter }
+import ./pot { Batch, Heat, Pot, Stew, liter }
+import ./road { Renown }
+import ./service { Service }
 
 pub type Count = Int where it >= 1
 
@@ -9,6 +13,7 @@ pub type Inn {
   pub readonly seed: u64,  // It decides the prices and who's on the road.
   pub readonly day: Size = 1,
   pub readonly purse: Size = 40,  // in pence
+  pub readonly renown: Renown = 20,
   pub readonly heat: Heat = :simmer,
   pub readonly pot: Pot,
 }
@@ -60,4 +65,49 @@ pub fn Inn.set_heat(edit self, heat: Heat) {
   claim identical(self, Inn { ..old self, heat })
 
   @heat = heat
+}
+
+pub fn Inn.expected(self) -> List<Guest> { road.travelers(@seed, @day, @renown) }
+
+// What there is to tell at the close of a day. `left` is the pot at closing time.
+pub data Evening { day: Size, service: Service, firewood: Size, renown_before: Renown, left: Stew }
+
+// Plays the day and the night, as far as the next morning.
+pub fn Inn.open(edit self) -> Evening {
+  spec was = old self
+
+  // Only the price of wood can keep the doors shut, so embers always open them.
+  claim fails == (hearth.firewood(was.heat) > was.purse)
+  claim if was.heat == :embers { succeeds }
+  claim if fails { identical(self, was) }
+  claim if succeeds {
+    @day == was.day + 1
+      and result.firewood == hearth.firewood(was.heat)
+      and @purse == was.purse - result.firewood + result.service.takings()
+  }
+
+  // The only way out of the pot is in a guest's bowl.
+  claim if succeeds {
+    service.is_accounted_for(was.pot.stew, result.left, result.service.visits)
+      and service.is_accounted_for(was.pot.stew, @pot.stew, result.service.visits)
+  }
+
+  firewood = hearth.firewood(@heat)
+  if firewood > @purse { fail Refusal.too_dear(firewood) }
+
+  served = service.run(edit @pot, @heat, @expected())
+  evening = Evening {
+    day: @day,
+    service: served,
+    firewood,
+    renown_before: @renown,
+    left: @pot.stew,
+  }
+
+  @purse = @purse - firewood + served.takings()
+  @renown = road.renown_after(@renown, served)
+
+  hearth.pass_the_night(edit @pot)
+  @day += 1
+  evening
 }

@@ -1,0 +1,32 @@
+// Who comes by, and how the inn's name draws them.
+import random
+import ./guests { Guest }
+import ./service { Service }
+
+pub type Renown = Int where 0 <= it <= 100
+
+// However poor the inn's name, this many parties stop, so they're known a day ahead.
+pub const sure_parties = 3
+
+fn first_parties(seed: u64, day: Size, count: Size) -> List<Guest> {
+  var rng = random.stream(seed, 2 * day + 1)  // The market has the even streams.
+  var everyone = copy Guest.all
+  rng.shuffle(edit everyone)
+  everyone.first_items(count).sorted_by(guest => Int(guest))
+}
+
+pub fn sure_to_come(seed: u64, day: Size) -> List<Guest> { first_parties(seed, day, sure_parties) }
+
+pub fn travelers(seed: u64, day: Size, renown: Renown) -> List<Guest> {
+  first_parties(seed, day, sure_parties + renown / 20)
+}
+
+// Each party's word moves the inn's name a tenth of the way to what they thought of it. Those who
+// were turned away speak as badly as the disgusted.
+pub fn renown_after(renown: Renown, service: Service) -> Renown {
+  opinions =
+    service.visits.map(visit => 25 * Int(visit.verdict())) + service.turned_away.map(_ => 0)
+  var now = renown
+  for opinion in opinions { now = (9 * now + opinion + 5) / 10 }
+  now
+}
