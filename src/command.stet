@@ -1,0 +1,61 @@
+// Reads what the player types.
+import ./inn { Count }
+import ./pantry { Ingredient }
+import ./pot { Heat }
+
+pub type Command =
+  | buy(Ingredient, lots: Count)
+  | water(liters: Count)
+  | heat(Heat)
+  | open
+  | market
+  | pot
+  | help
+  | quit
+
+pub table Mistake    | message: Str {
+  unknown_command    | "That's nothing an innkeeper does. `help` lists what you can do."
+  unknown_ingredient | "Nobody here has heard of that. `market` lists what's for sale."
+  bad_buy            | "Say how many lots of what, as in `buy 2 turnips`."
+  bad_water          | "Say how many whole liters, as in `water 5`."
+  bad_heat           | "Say `heat embers`, `heat simmer` or `heat boil`."
+  picking_out        | "Gran's one rule: what goes in the pot comes out by the ladle, or not at all."
+}
+
+// The first three letters are enough, so "turnip" and "potato" work too.
+fn ingredient_named(word: Str) -> Ingredient {
+  named = Ingredient.all.first_where(each => word.size >= 3 and each.name.starts_with(word))
+  named else fail Mistake.unknown_ingredient
+}
+
+fn count_in(word: Str) -> Count? { Count.of(try word.to_int()) }
+
+fn parse_purchase(words: [Str]) -> Command {
+  match words {
+    [name] if name.to_int() is none => :buy(ingredient_named(name), 1)
+    [number, name] if count_in(number) is some(lots) => :buy(ingredient_named(name), lots)
+    [name, number] if count_in(number) is some(lots) => :buy(ingredient_named(name), lots)
+    else => fail Mistake.bad_buy
+  }
+}
+
+// Returns none for a blank line.
+pub fn parse(line: Str) -> Command? {
+  lowered = line.lower_ascii()
+  words = lowered.words().list()
+  match words {
+    [] => none
+    ["buy" | "add", ..] => parse_purchase(words[1..])
+    ["water", number] => :water(count_in(number) else fail Mistake.bad_water)
+    ["water", ..] => fail Mistake.bad_water
+    ["heat", name] => :heat(Heat.from_name(name) else fail Mistake.bad_heat)
+    ["heat", ..] => fail Mistake.bad_heat
+    ["open"] => :open
+    ["market"] => :market
+    ["pot"] => :pot
+    ["help" | "?"] => :help
+    ["quit" | "exit"] => :quit
+    ["remove" | "pick" | "take" | "undo" | "drain" | "empty", ..] => fail Mistake.picking_out
+    else => fail Mistake.unknown_command
+  }
+}
