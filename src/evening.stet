@@ -1,0 +1,65 @@
+// What the player reads at the close of a day.
+import ./inn { Evening, Inn }
+import ./pantry { Ingredient, Stage }
+import ./pot { Batch, Stew }
+import ./service { Visit }
+import ./words { paragraph }
+
+fn visit_note(visit: Visit) -> Text {
+  guest = visit.guest
+  "{words.clock(guest.hour)}: {guest.label}, {guest.party}. {visit.verdict().name}, "
+    + "{visit.paid()}d.\n"
+}
+
+fn takings(evening: Evening, inn: Inn) -> Text {
+  bowls = evening.service.visits.sum(visit => visit.bowls.size)
+  paragraph(
+    "Takings: {evening.service.takings()}d for {bowls.with_noun("bowl", "bowls")}, less "
+      + "{evening.firewood}d for wood. Purse: {inn.purse}d. "
+      + "Renown: {inn.renown} (was {evening.renown_before})."
+  )
+}
+
+fn survivor_row(name: Str, cells: [Text], since: Str) -> Text {
+  "  {name.pad_end(13)}{cells.map(cell => cell.pad_start(11)).join("")}   {since}".trim_end() + "\n"
+}
+
+fn survivor(ingredient: Ingredient, batches: [Batch]) -> Text {
+  cells = Stage.all.map(stage => {
+    amount = batches.sum(batch => if batch.stage() == stage { batch.amount } else { 0 })
+    if amount == 0 { "-" } else { words.weight(amount) }
+  })
+
+  oldest = batches[0].day
+  survivor_row(ingredient.label, cells, if oldest == 0 { "Gran's day" } else { "day {oldest}" })
+}
+
+// Lists every ingredient in the pot, with the most plentiful first.
+pub fn survivors(stew: Stew) -> Text {
+  var groups = stew.batches.group_by(batch => batch.ingredient).entry_list()
+  groups.sort_by(group => -group.value.sum(batch => batch.amount))
+
+  survivor_row("", Stage.all.map(stage => "{stage.name}"), "oldest from")
+    + groups.map(group => survivor(group.key, group.value)).join("")
+    + "  in {words.volume(stew.water)} of water\n"
+}
+
+// `inn` is as it stands the next morning.
+pub fn page(evening: Evening, inn: Inn) -> Text {
+  var text = words.heading("{words.weekday(evening.day)}'s guests")
+  if evening.service.caught_at is some(hour) {
+    text += paragraph(
+      "At {words.clock(hour)} you smell burning. The stew is too thick for this fire, and has "
+        + "caught on the bottom."
+    ) + "\n"
+  }
+
+  for visit in evening.service.visits { text += visit_note(visit) + "\n" }
+  for guest in evening.service.turned_away {
+    text += paragraph(
+      "{words.clock(guest.hour)}: {guest.label} leaves hungry. You won't scrape the pot for anyone."
+    ) + "\n"
+  }
+
+  text + takings(evening, inn) + "\nStill in the pot at closing time:\n" + survivors(evening.left)
+}

@@ -1,0 +1,76 @@
+// Carries out one command, and words the reply.
+import ./command { Command }
+import ./evening
+import ./inn { Count, Inn, Refusal }
+import ./morning
+import ./pantry { Ingredient }
+import ./words { paragraph }
+
+pub const welcome = """
+  THE POT THAT NEVER EMPTIES
+
+  Your grandmother lit this fire before you were born, and the pot over it has
+  not been empty since. Now the inn is yours, and so is her ladle. Whatever you
+  put in today, somebody will still be tasting next week.
+
+  """
+
+pub const hint = "Try `buy 2 turnips`, `water 3` and then `open`. `help` lists the rest.\n"
+
+const help = """
+  buy 2 turnips   buy two lots, which go straight into the pot for good
+  water 5         add five liters from the well, for nothing
+  heat simmer     set the fire: embers (slow), simmer, or boil (fast, but it
+                  steams away much water, and burns a thick stew)
+  open            open the doors, and see the day through
+  pot             list what's in the pot
+  market          see today's prices again
+  quit            bank the fire and stop playing
+
+  """
+
+fn refusal_line(inn: Inn, refusal: Refusal) -> Text {
+  paragraph(match refusal {
+    :not_for_sale => "There's no more of that to be had, at any price."
+    :no_room => "It won't fit. There's room for {words.volume(inn.pot.room())} more."
+    :too_dear(price) => "That comes to {price}d, and you have {inn.purse}d."
+  })
+}
+
+fn buy(edit inn: Inn, ingredient: Ingredient, lots: Count) -> Text {
+  purse = inn.purse
+  room = inn.pot.room()
+  inn.buy(ingredient, lots) catch refusal { return refusal_line(inn, refusal) }
+  paragraph(
+    "In goes {words.weight(room - inn.pot.room())} of {ingredient.label}, for "
+      + "{purse - inn.purse}d. You have {inn.purse}d, and room for {words.volume(inn.pot.room())}."
+  )
+}
+
+fn open(edit inn: Inn) -> Text {
+  closed = inn.open() catch _ {
+    return paragraph("You can't pay for the wood. {morning.fire_line(inn.heat)} Embers are free.")
+  }
+
+  evening.page(closed, inn) + morning.page(inn)
+}
+
+// The reply is whole lines.
+pub fn respond(edit inn: Inn, command: Command) -> Text {
+  match command {
+    :buy(ingredient, lots) => buy(edit inn, ingredient, lots)
+    :water(liters) => {
+      inn.add_water(liters) catch refusal { return refusal_line(inn, refusal) }
+      paragraph(morning.pot_line(inn))
+    }
+    :heat(heat) => {
+      inn.set_heat(heat)
+      paragraph(morning.fire_line(heat))
+    }
+    :open => open(edit inn)
+    :market => morning.market_board(inn)
+    :pot => evening.survivors(inn.pot.stew)
+    :help => help
+    :quit => "You bank the fire. The pot goes on murmuring to itself.\n"
+  }
+}
