@@ -1,14 +1,18 @@
 // What the player reads at the close of a day.
+import ./comments
 import ./inn { Evening, Inn }
 import ./pantry { Ingredient, Stage }
 import ./pot { Batch, Stew }
 import ./service { Visit }
 import ./words { paragraph }
 
-fn visit_note(visit: Visit) -> Text {
+fn visit_note(visit: Visit, today: Size, turn: Size) -> Text {
   guest = visit.guest
-  "{words.clock(guest.hour)}: {guest.label}, {guest.party}. {visit.verdict().name}, "
-    + "{visit.paid()}d.\n"
+  bowls = visit.bowls.size
+  served = if bowls < guest.bowls { "only {bowls} of {guest.bowls}" } else { "{bowls}" }
+  paragraph("{words.clock(guest.hour)}: {guest.label}, {guest.party}")
+    + paragraph("\"{comments.comment(guest, visit.bowls[0], today, turn)}\"", "    ")
+    + "    {visit.verdict().name.upper_ascii()}: pays {visit.paid()}d for {served} bowls.\n"
 }
 
 fn takings(evening: Evening, inn: Inn) -> Text {
@@ -54,7 +58,7 @@ pub fn page(evening: Evening, inn: Inn) -> Text {
     ) + "\n"
   }
 
-  for visit in evening.service.visits { text += visit_note(visit) + "\n" }
+  for turn, visit in evening.service.visits { text += visit_note(visit, evening.day, turn) + "\n" }
   for guest in evening.service.turned_away {
     text += paragraph(
       "{words.clock(guest.hour)}: {guest.label} leaves hungry. You won't scrape the pot for anyone."

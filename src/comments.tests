@@ -1,0 +1,48 @@
+import ./pantry { Ingredient }
+import ./pot { gram }
+
+test "a batch is named for the day that it went in" {
+  turnips = Batch { ingredient: :turnips, day: 1, amount: gram }
+  expect [1, 2, 7, 8, 15].map(today => batch_name(turnips, today)) == [
+    "this morning's turnips",
+    "yesterday's turnips",
+    "Monday's turnips",
+    "last week's turnips",
+    "the old turnips from day 1",
+  ]
+  expect batch_name(Batch { ..turnips, day: 0 }, 1) == "your gran's turnips"
+}
+
+test "a guest says what's in the bowl, and where it came from" {
+  bowl = Stew {
+    water: 298 * gram,
+    batches: [
+      Batch { ingredient: :turnips, day: 1, amount: 100 * gram, cooked: 150 },
+      Batch { ingredient: :salt, day: 8, amount: 2 * gram, cooked: 2 },
+    ],
+  }
+
+  expect comment(:odile, bowl, 8, 0)
+    == "I can't abide earthy food, and this reeks of last week's turnips. Something's turned "
+      + "bitter. I'd say last week's turnips. Have the carriage brought round."
+}
+
+// What's spoken is picked from what was noticed, so the reason for the verdict could go unsaid.
+test "an unhappy guest says why, and so does a happy one" (
+  guest: Guest,
+  parts: List<(Ingredient, u8, u8)>,
+) {
+  batches = parts.map(((ingredient, grams, cooked)) => {
+    Batch { ingredient, day: 1, amount: Int(grams) * gram, cooked }
+  })
+
+  bowl = Stew { water: 300 * gram, batches }
+  spoken = spoken_remarks(guest, bowl)
+  match verdict.judge(guest, bowl) {
+    :disgusted | :unimpressed => expect spoken.any(remark => points(remark) < 0)
+    :content => {}
+    :pleased | :delighted => expect spoken.any(remark => points(remark) > 0)
+  }
+
+  expect comment(guest, bowl, 1, 0).ends_with(parting(guest, verdict.judge(guest, bowl)))
+}
