@@ -8,6 +8,7 @@ pub type Command =
   | water(liters: Count)
   | heat(Heat)
   | open
+  | taste
   | market
   | pot
   | help
@@ -51,6 +52,7 @@ pub fn parse(line: Str) -> Command? {
     ["heat", name] => :heat(Heat.from_name(name) else fail Mistake.bad_heat)
     ["heat", ..] => fail Mistake.bad_heat
     ["open"] => :open
+    ["taste"] => :taste
     ["market"] => :market
     ["pot"] => :pot
     ["help" | "?"] => :help

@@ -4,6 +4,7 @@ import ./evening
 import ./inn { Count, Inn, Refusal }
 import ./morning
 import ./pantry { Ingredient }
+import ./tasting
 import ./words { paragraph }
 
 pub const welcome = """
@@ -15,7 +16,7 @@ pub const welcome = """
 
   """
 
-pub const hint = "Try `buy 2 turnips`, `water 3` and then `open`. `help` lists the rest.\n"
+pub const hint = "Try `buy 2 turnips`, `water 3`, `taste`, then `open`. `help` lists the rest.\n"
 
 const help = """
   buy 2 turnips   buy two lots, which go straight into the pot for good
@@ -23,6 +24,7 @@ const help = """
   heat simmer     set the fire: embers (slow), simmer, or boil (fast, but it
                   steams away much water, and burns a thick stew)
   open            open the doors, and see the day through
+  taste           how the stew is now, and how it will be at this heat
   pot             list what's in the pot
   market          see today's prices again
   quit            bank the fire and stop playing
@@ -68,6 +70,7 @@ pub fn respond(edit inn: Inn, command: Command) -> Text {
       paragraph(morning.fire_line(heat))
     }
     :open => open(edit inn)
+    :taste => tasting.page(inn)
     :market => morning.market_board(inn)
     :pot => evening.survivors(inn.pot.stew)
     :help => help

@@ -1,0 +1,79 @@
+// The innkeeper's own palate: how the stew is now, and where it's heading.
+import ./hearth
+import ./inn { Inn }
+import ./pot { Stew }
+import ./service { Service }
+import ./taste { Flavor }
+import ./verdict { noticeable, strong }
+import ./words { paragraph }
+
+data Sample { title: Text, stew: Stew }
+
+fn row(name: Str, samples: [Sample], cell: fn(Sample) -> Text) -> Text {
+  "  {name.pad_end(10)}{samples.map(sample => cell(sample).pad_start(14)).join("")}\n"
+}
+
+// A number, and a mark for each threshold that it has reached.
+fn gauge(level: Int, thresholds: [Int]) -> Text {
+  marks = "*".repeat(thresholds.count(threshold => level >= threshold))
+  "{level} {marks.pad_end(3)}"
+}
+
+fn chart(samples: [Sample]) -> Text {
+  var text = row("", samples, sample => "{sample.title}    ")
+  for flavor in Flavor.all {
+    thresholds = [noticeable, strong, verdict.overpowering(flavor)]
+    text += row(flavor.name, samples, sample => gauge(taste.level(sample.stew, flavor), thresholds))
+  }
+
+  if samples.any(sample => taste.burnt(sample.stew) > 0) {
+    text += row("burnt", samples, sample => "{taste.burnt(sample.stew)}    ")
+  }
+
+  text += row(
+    "body",
+    samples,
+    sample => "{taste.thickness(sample.stew).name} {taste.body(sample.stew)}    ",
+  )
+  text += row("raw", samples, sample => "{taste.percent_at(sample.stew, :raw)}%   ")
+  text += row("tender", samples, sample => "{taste.percent_at(sample.stew, :tender)}%   ")
+  text.lines().map(line => "{line.trim_end()}\n").join("")
+}
+
+fn warnings(trial: Service) -> List<Text> {
+  var found = List<Text>()
+  if trial.caught_at is some(hour) {
+    found.push("It will catch and burn by {words.clock(hour)}. Thin it, or lower the heat.")
+  }
+
+  if trial.visits.last_where(visit => verdict.is_undercooked(visit.bowls[0])) is some(visit) {
+    found.push("Too much will still be raw at {words.clock(visit.guest.hour)}.")
+  }
+
+  if not trial.turned_away.is_empty()
+      or trial.visits.any(visit => visit.bowls.size < visit.guest.bowls) {
+    found.push("There won't be enough to go round.")
+  }
+
+  found
+}
+
+// Tries the day on a copy of the pot, so the forecast is exact.
+pub fn page(inn: Inn) -> Text {
+  var trial_pot = copy inn.pot
+  trial = service.run(edit trial_pot, inn.heat, inn.expected())
+  hearth.pass_the_night(edit trial_pot)
+
+  var samples: List<Sample> = [Sample { title: "now", stew: inn.pot.stew }]
+  for at, visit in trial.visits {
+    if at == 0 or at == trial.visits.size - 1 {
+      samples.push(Sample { title: words.clock(visit.guest.hour), stew: visit.bowls[0] })
+    }
+  }
+
+  samples.push(Sample { title: "tomorrow", stew: trial_pot.stew })
+  "You taste it, and think ahead to the first guest and the last.\n"
+    + chart(samples)
+    + "  (* noticeable, ** strong, *** overpowering)\n"
+    + warnings(trial).map(warning => paragraph(warning)).join("")
+}

@@ -1,0 +1,23 @@
+test "the forecast warns of raw food, burning and running out" {
+  var inn = Inn.new(7)
+  expect page(inn).ends_with("overpowering)\n")
+
+  inn.buy(:barley, 6)
+  expect page(inn).ends_with("Too much will still be raw at 11 am.\n")
+
+  inn.set_heat(:boil)
+  expect page(inn).ends_with("It will catch and burn by 10 am. Thin it, or lower the heat.\n")
+
+  inn.set_heat(:embers)
+  while inn.pot.bowls_left() > 3 { _ = inn.open() }
+  expect page(inn).ends_with("There won't be enough to go round.\n")
+}
+
+test "tomorrow's column is what the player finds tomorrow" (seed: u64) {
+  var inn = Inn.new(seed)
+  inn.buy(:cabbage, 3)
+  forecast = page(inn).lines().first_where(line => line.starts_with("  herby")) else panic("a row")
+  foretold = copy forecast.trim_chars(ascii_set(" *")).cut_last(' ').1
+  _ = inn.open()
+  expect foretold == "{taste.level(inn.pot.stew, :herby)}"
+}
