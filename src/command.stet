@@ -9,6 +9,7 @@ pub type Command =
   | heat(Heat)
   | open
   | taste
+  | almanac
   | market
   | pot
   | help
@@ -53,6 +54,7 @@ pub fn parse(line: Str) -> Command? {
     ["heat", ..] => fail Mistake.bad_heat
     ["open"] => :open
     ["taste"] => :taste
+    ["almanac"] => :almanac
     ["market"] => :market
     ["pot"] => :pot
     ["help" | "?"] => :help

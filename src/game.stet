@@ -1,4 +1,5 @@
 // Carries out one command, and words the reply.
+import ./almanac
 import ./command { Command }
 import ./evening
 import ./inn { Count, Inn, Refusal }
@@ -26,6 +27,7 @@ const help = """
   open            open the doors, and see the day through
   taste           how the stew is now, and how it will be at this heat
   pot             list what's in the pot
+  almanac         Gran's notes on what each ingredient does, and when
   market          see today's prices again
   quit            bank the fire and stop playing
 
@@ -43,10 +45,10 @@ fn buy(edit inn: Inn, ingredient: Ingredient, lots: Count) -> Text {
   purse = inn.purse
   room = inn.pot.room()
   inn.buy(ingredient, lots) catch refusal { return refusal_line(inn, refusal) }
-  paragraph(
-    "In goes {words.weight(room - inn.pot.room())} of {ingredient.label}, for "
-      + "{purse - inn.purse}d. You have {inn.purse}d, and room for {words.volume(inn.pot.room())}."
-  )
+  added = "In goes {words.weight(room - inn.pot.room())} of {ingredient.label}"
+  left = "You have {inn.purse}d, and room for {words.volume(inn.pot.room())}."
+  paragraph("{added}, for {purse - inn.purse}d. {left}")
+    + paragraph(almanac.readiness(ingredient, inn.heat))
 }
 
 fn open(edit inn: Inn) -> Text {
@@ -71,6 +73,7 @@ pub fn respond(edit inn: Inn, command: Command) -> Text {
     }
     :open => open(edit inn)
     :taste => tasting.page(inn)
+    :almanac => almanac.page()
     :market => morning.market_board(inn)
     :pot => evening.survivors(inn.pot.stew)
     :help => help

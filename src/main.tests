@@ -14,6 +14,7 @@ test "a morning's work" with scenarios {
   with_game(() => {
     expect replies("buy 2 turnips\n\nwater 3\nheat embers\nquit\nopen\n") == """
       In goes 2.0 kg of turnips, for 2d. You have 38d, and room for 10.9 L.
+      At this heat, it'll be ready by 10 am.
       The pot holds 32.0 L of brothy stew, with room for 7.9 L more.
       The fire is down to embers (free).
       You bank the fire. The pot goes on murmuring to itself.
