@@ -10,6 +10,7 @@ pub type Command =
   | open
   | taste
   | almanac
+  | guests
   | market
   | pot
   | help
@@ -55,6 +56,7 @@ pub fn parse(line: Str) -> Command? {
     ["open"] => :open
     ["taste"] => :taste
     ["almanac"] => :almanac
+    ["guests"] => :guests
     ["market"] => :market
     ["pot"] => :pot
     ["help" | "?"] => :help

@@ -1,8 +1,10 @@
 // What the player reads at the close of a day.
 import ./comments
+import ./guests { Guest }
 import ./inn { Evening, Inn }
 import ./pantry { Ingredient, Stage }
 import ./pot { Batch, Stew }
+import ./regulars
 import ./service { Visit }
 import ./words { paragraph }
 
@@ -63,6 +65,11 @@ pub fn page(evening: Evening, inn: Inn) -> Text {
     text += paragraph(
       "{words.clock(guest.hour)}: {guest.label} leaves hungry. You won't scrape the pot for anyone."
     ) + "\n"
+  }
+
+  for guest in evening.keepsakes_from { text += regulars.gift_note(guest) + "\n" }
+  if not evening.keepsakes_from.is_empty() and inn.book.keepsakes() == Guest.all.size {
+    text += regulars.full_mantel + "\n"
   }
 
   text + takings(evening, inn) + "\nStill in the pot at closing time:\n" + survivors(evening.left)

@@ -5,6 +5,7 @@ import ./evening
 import ./inn { Count, Inn, Refusal }
 import ./morning
 import ./pantry { Ingredient }
+import ./regulars
 import ./tasting
 import ./words { paragraph }
 
@@ -14,6 +15,8 @@ pub const welcome = """
   Your grandmother lit this fire before you were born, and the pot over it has
   not been empty since. Now the inn is yours, and so is her ladle. Whatever you
   put in today, somebody will still be tasting next week.
+
+  Twelve travelers use this road. See if you can win every one of them.
 
   """
 
@@ -28,6 +31,7 @@ const help = """
   taste           how the stew is now, and how it will be at this heat
   pot             list what's in the pot
   almanac         Gran's notes on what each ingredient does, and when
+  guests          the guest book: who likes what, and their keepsakes
   market          see today's prices again
   quit            bank the fire and stop playing
 
@@ -74,6 +78,7 @@ pub fn respond(edit inn: Inn, command: Command) -> Text {
     :open => open(edit inn)
     :taste => tasting.page(inn)
     :almanac => almanac.page()
+    :guests => regulars.page(inn.book)
     :market => morning.market_board(inn)
     :pot => evening.survivors(inn.pot.stew)
     :help => help

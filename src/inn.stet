@@ -1,4 +1,5 @@
 // The state of a game, and all that the player can do to it.
+import ./guest_book { GuestBook }
 import ./guests { Guest }
 import ./hearth
 import ./market
@@ -16,11 +17,12 @@ pub type Inn {
   pub readonly renown: Renown = 20,
   pub readonly heat: Heat = :simmer,
   pub readonly pot: Pot,
+  pub readonly book: GuestBook,
 }
 
 pub type Refusal = not_for_sale | no_room | too_dear(price: Size)
 
-pub fn Inn.new(seed: u64) -> Inn { Inn { seed, pot: Pot.inherited() } }
+pub fn Inn.new(seed: u64) -> Inn { Inn { seed, pot: Pot.inherited(), book: GuestBook.new() } }
 
 // What's bought goes straight into the pot.
 pub fn Inn.buy(edit self, ingredient: Ingredient, lots: Count) {
@@ -70,7 +72,14 @@ pub fn Inn.set_heat(edit self, heat: Heat) {
 pub fn Inn.expected(self) -> List<Guest> { road.travelers(@seed, @day, @renown) }
 
 // What there is to tell at the close of a day. `left` is the pot at closing time.
-pub data Evening { day: Size, service: Service, firewood: Size, renown_before: Renown, left: Stew }
+pub data Evening {
+  day: Size,
+  service: Service,
+  firewood: Size,
+  renown_before: Renown,
+  left: Stew,
+  keepsakes_from: List<Guest>,
+}
 
 // Plays the day and the night, as far as the next morning.
 pub fn Inn.open(edit self) -> Evening {
@@ -102,6 +111,7 @@ pub fn Inn.open(edit self) -> Evening {
     firewood,
     renown_before: @renown,
     left: @pot.stew,
+    keepsakes_from: @book.sign_all(served.visits),
   }
 
   @purse = @purse - firewood + served.takings()

@@ -3,6 +3,7 @@ import ./hearth
 import ./inn { Inn }
 import ./market { Offer }
 import ./pot { Heat }
+import ./regulars
 import ./road
 import ./taste
 import ./words { paragraph }
@@ -50,7 +51,7 @@ fn road_news(inn: Inn) -> Text {
   expected = inn.expected()
   var news = "On the road today, wanting {expected.sum(guest => guest.bowls)} bowls:\n"
   for guest in expected {
-    news += "  {words.clock(guest.hour).pad_start(5)}  {guest.label}\n"
+    news += "  {words.clock(guest.hour).pad_start(5)}  {guest.label.pad_end(24)}{regulars.liking(inn.book, guest)}\n"
   }
 
   tomorrow = road.sure_to_come(inn.seed, inn.day + 1).map(guest => "{guest.label}")

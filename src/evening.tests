@@ -1,0 +1,43 @@
+import ./pot { gram, kilogram, liter }
+import ./service { Service }
+
+test "the survivors are listed by ingredient and stage, with the oldest batch's day" {
+  stew = Stew {
+    water: 20 * liter,
+    batches: [
+      Batch { ingredient: :stock, day: 0, amount: 40, cooked: 2 },
+      Batch { ingredient: :turnips, day: 1, amount: 700 * gram, cooked: 150 },
+      Batch { ingredient: :turnips, day: 6, amount: kilogram, cooked: 80 },
+      Batch { ingredient: :turnips, day: 7, amount: 500 * gram, cooked: 40 },
+    ],
+  }
+
+  expect survivors(stew).lines().map(line => line.words().list().join(" ")) == [
+    "raw tender dissolved oldest from",
+    "turnips - 1.5 kg 700 g day 1",
+    "Gran's stock - - a trace Gran's day",
+    "in 20.0 L of water",
+  ]
+}
+
+test "the day closes with each guest's comment, the takings and the survivors" (seed: u64) {
+  var inn = Inn.new(seed)
+  evening = inn.open()
+  text = page(evening, inn).words().list().join(" ")
+  for turn, visit in evening.service.visits {
+    expect text.contains(comments.comment(visit.guest, visit.bowls[0], 1, turn))
+  }
+
+  expect text.contains("Takings: {inn.purse - 35}d")
+  expect page(evening, inn).ends_with(survivors(evening.left))
+}
+
+test "a burnt pot, a hungry guest and a keepsake are all reported" {
+  var inn = Inn.new(7)
+  service = Service { turned_away: [:fen], caught_at: 15 }
+  text = page(Evening { ..inn.open(), service, keepsakes_from: [:pip] }, inn)
+  expect text.contains("At 3 pm you smell burning.")
+  expect text.contains("9 pm: Fen the fiddler leaves hungry.")
+  expect text.contains("leaves a very good feather")
+  expect not text.contains(regulars.full_mantel)
+}
