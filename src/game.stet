@@ -20,6 +20,8 @@ pub const welcome = """
 
   """
 
+pub const welcome_back = "The fire is still in, and the pot is as you left it.\n"
+pub const unsaved = "This game won't be kept. To keep one, name a file when you start.\n"
 pub const hint = "Try `buy 2 turnips`, `water 3`, `taste`, then `open`. `help` lists the rest.\n"
 
 const help = """

@@ -1,4 +1,5 @@
 // What the inn remembers of its guests. It's only a record, and sways no verdict.
+import json { Json }
 import ./guests { Guest }
 import ./service { Visit }
 import ./verdict { Verdict }
@@ -10,6 +11,8 @@ pub type Delights = Int where 0 <= it <= delights_for_keepsake
 
 // It has an entry for each guest who has been served.
 pub type GuestBook { pub readonly entries: Map<Guest, Delights> = Map() }
+
+pub GuestBook is Json
 
 pub fn GuestBook.new() -> GuestBook { GuestBook {} }
 

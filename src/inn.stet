@@ -1,4 +1,5 @@
 // The state of a game, and all that the player can do to it.
+import json { Json }
 import ./guest_book { GuestBook }
 import ./guests { Guest }
 import ./hearth
@@ -19,6 +20,8 @@ pub type Inn {
   pub readonly pot: Pot,
   pub readonly book: GuestBook,
 }
+
+pub Inn is Json { is_saved = true }
 
 pub type Refusal = not_for_sale | no_room | too_dear(price: Size)
 

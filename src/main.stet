@@ -1,43 +1,64 @@
-// pot [--seed N]
+// pot [FILE] [--seed N]
 //
-// Reads the player's commands a line at a time. This is the only module that uses ports.
+// Reads the player's commands a line at a time.
 import cli
 import io
+import system
 import ./command
 import ./game
 import ./inn { Inn }
 import ./morning
+import ./save { Slot }
 
 // Keep a roadside inn with one everlasting stew.
 data Options {
-  seed: u64?,  // the same number gives the same prices and travelers
+  file: cli.File?,  // keep the game in this file, and carry on from it if it's there
+  seed: u64?,       // for a new game: the same number gives the same prices and travelers
 }
 
-Options is cli.Cli { seed as "--seed N" }
+Options is cli.Cli { file as "FILE", seed as "--seed N" }
 
 fn show(text: Str) {
   for line in text.lines() { Console.print(line) }
 }
 
-fn play(options: Options) {
-  var inn = Inn.new(options.seed else Random.bytes(8).load_le64(0))
-  show("{game.welcome}{morning.page(inn)}\n{game.hint}")
+fn keep(edit slot: Slot?, inn: Inn) {
+  if edit slot is some(opened) { opened.keep(inn) }
+}
 
-  var input = io.stdin()
-  while input.read_line() is some(line) {
+fn play(options: Options) {
+  var slot = options.file.map(file => Slot.open(file.path()))
+  saved = if slot is some(opened) { opened.game() } else { none }
+  greeting = if saved is none { game.welcome } else { game.welcome_back }
+  var inn = saved else Inn.new(options.seed else Random.bytes(8).load_le64(0))
+  keep(edit slot, inn)
+  show("{greeting}{morning.page(inn)}\n{if slot is none { game.unsaved } else { "" }}{game.hint}")
+
+  while io.read_stdin_line(system.no_limit) is some(line) {
     parsed = command.parse(line.utf8_lossy()) catch mistake {
       show(mistake.message)
       continue
     }
 
     order = parsed else continue
-    show(game.respond(edit inn, order))
+    before = copy inn
+    reply = game.respond(edit inn, order)
+
+    // A move is saved before it's shown, so that stopping the program can't take it back.
+    if inn != before { keep(edit slot, inn) }
+    show(reply)
     if order is :quit { return }
   }
 }
 
 fn main() -> u8 {
   options = cli.read<Options>("pot") catch e { return cli.report(e) }
-  play(options) catch e { return io.report(1, "pot: {e}") }
+  play(options) catch e {
+    return match e {
+      save.Problem(problem) => io.report(1, "pot: {problem.message}")
+      io.Error(reason) => io.report(1, "pot: {reason}")
+    }
+  }
+
   0
 }

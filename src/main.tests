@@ -1,5 +1,8 @@
 // These tests run the real main on a simulated machine.
-import server/scenarios { becomes_true, run_command, start_command }
+import server/scenarios {
+  CommandResult, becomes_true, check_all_or_nothing, read_file, run_command, start_command,
+  write_file,
+}
 
 fn with_game(scene: fn()) { scenarios.run(main, autostart: false, scene) }
 
@@ -49,4 +52,65 @@ test "each line is answered before the next is typed" with scenarios {
 
 test "a bad option exits with 2" with scenarios {
   with_game(() => { expect run_command("--seed soup").exit_code == 2 })
+}
+
+test "a game that's stopped and carried on is the game played straight through" with scenarios {
+  with_game(() => {
+    moves = ["buy 3 turnips\n", "heat boil\nopen\n", "water 9\nbuy eel\n", "open\n"]
+    straight = run_command("straight --seed 7", input: moves.join(""))
+    var last = ""
+    for move in moves { last = run_command("stopped --seed 7", input: move).stdout }
+
+    expect read_file("straight") is not none
+    expect read_file("stopped") == read_file("straight")
+    expect last.starts_with(game.welcome_back)
+    expect straight.stdout.ends_with(last.cut_text(game.hint).1 else panic("the hint comes first"))
+  })
+}
+
+test "a file that isn't a playable inn is refused, and left alone" with scenarios {
+  with_game(() => {
+    _ = run_command("inn --seed 7")
+    good = read_file("inn") else panic("a new game is saved at once")
+    bad = each(
+      "",
+      "my shopping list",
+      "{good[..good.size / 2]}",
+      good.replace(`"water":19000000`, `"water":39000000`),
+      good.replace(`"purse":40`, `"purse":-1`),
+      good.replace(`"purse":40`, `"purse":72057594037927936`),
+      good.replace(`"scorched":0`, `"scorched":72057594037927936`),
+      good.replace(`"day":0`, `"day":2`),
+    )
+    write_file("inn", bad)
+    expect run_command("inn", input: "open\n")
+      == CommandResult { exit_code: 1, stderr: "pot: {save.Problem.damaged.message}\n" }
+    expect read_file("inn") == bad
+  })
+}
+
+test "of two players at one inn, the second to move is told, and overwrites nothing"
+    with scenarios {
+  with_game(() => {
+    _ = run_command("inn --seed 7")
+    players = [start_command("inn"), start_command("inn")]
+    expect becomes_true(1s, () => players.all(player => player.stdout().ends_with(game.hint)))
+    for at, player in players {
+      player.type_text("water {at + 1}\n")
+      player.close_input()
+    }
+
+    codes = players.map(player => player.wait_for_exit(5s) else panic("it ends with its input"))
+    expect codes.sorted() == [0, 1]
+    winner = if codes[0] == 0 { 0 } else { 1 }
+    expect players[1 - winner].stderr() == "pot: {save.Problem.changed.message}\n"
+    expect run_command("inn", input: "pot\n").stdout.ends_with("in {20 + winner}.0 L of water\n")
+  })
+}
+
+test "whatever fails, the saved inn is from before the day or after it" with scenarios {
+  with_game(() => {
+    _ = run_command("inn --seed 7")
+    check_all_or_nothing("inn", input: "open\n", reads: ["inn"])
+  })
 }

@@ -1,4 +1,5 @@
 // The one pot. Only this module can change what's in it.
+import json { Json }
 import ./pantry { Ingredient, Stage }
 
 // Amounts are whole milligrams, and a liter of anything weighs a kilogram.
@@ -57,6 +58,8 @@ pub type Pot { pub readonly stew: Stew }
       amount_of(@stew.batches, ingredient) >= amount_of((old self).stew.batches, ingredient)
     }
   }
+
+pub Pot is Json
 
 // The pot as Gran left it.
 pub fn Pot.inherited() -> Pot {

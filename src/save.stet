@@ -1,0 +1,48 @@
+// Keeps a game in a file between runs.
+import io
+import json
+import ./inn { Inn }
+
+pub table Problem | message: LogLine {
+  damaged         | "that file isn't a saved inn, or is damaged, so it's been left alone"
+  changed         | "something else has changed the saved inn, so that last move wasn't kept"
+}
+
+// No game is played for long enough to count this high, and the sums rely on that.
+const beyond_any_game = 10_000_000_000
+
+fn could_be_played(inn: Inn) -> Bool {
+  1 <= inn.day < beyond_any_game
+    and inn.purse < beyond_any_game
+    and inn.pot.stew.batches.all(batch => batch.day <= inn.day and batch.scorched < beyond_any_game)
+}
+
+fn decode(saved: [u8]) -> Inn {
+  inn = json.decode_saved<Inn>(saved) catch _ { fail Problem.damaged }
+  if not could_be_played(inn) { fail Problem.damaged }
+  inn
+}
+
+// `contents` is what this run last saw in the file, or none if there was no file.
+pub type Slot { path: Path, contents: List<u8>? }
+
+pub fn Slot.open(path: Path) -> Slot {
+  contents = io.read(path) catch io.Error { reason: :missing, .. } {
+    return Slot { path, contents: none }
+  }
+
+  Slot { path, contents }
+}
+
+pub fn Slot.game(self) -> Inn? { decode(try @contents) }
+
+// Refuses to overwrite what another run has saved since this one last looked.
+pub fn Slot.keep(edit self, inn: Inn) {
+  encoded = copy json.encode(inn).bytes
+  io.update(@path, found => {
+    if found != @contents { fail Problem.changed }
+    encoded
+  })
+
+  @contents = encoded
+}
