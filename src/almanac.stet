@@ -66,7 +66,7 @@ pub fn page() -> Text {
   text + words.paragraph(
     "In the margin: \"Embers take twice as long, and a boil half. Body is thickness: brothy from "
       + "12, hearty from 25, thick from 40, stodgy from 60. Everyone wants a little salt and "
-      + "something to chew, and nobody wants it bitter. The more that's melted into it, the "
+      + "something to chew, and nobody wants it bitter. A kilo of something raw will pass in a well-filled pot, but two won't. The more that's melted into it, the "
       + "better it gets.\""
   )
 }

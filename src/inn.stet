@@ -108,19 +108,14 @@ pub fn Inn.open(edit self) -> Evening {
   if firewood > @purse { fail Refusal.too_dear(firewood) }
 
   served = service.run(edit @pot, @heat, @expected())
-  evening = Evening {
-    day: @day,
-    service: served,
-    firewood,
-    renown_before: @renown,
-    left: @pot.stew,
-    keepsakes_from: @book.sign_all(served.visits),
-  }
-
+  left = copy @pot.stew
+  day = @day
+  renown_before = @renown
+  keepsakes_from = @book.sign_all(served.visits)
   @purse = @purse - firewood + served.takings()
   @renown = road.renown_after(@renown, served)
 
   hearth.pass_the_night(edit @pot)
   @day += 1
-  evening
+  Evening { day, service: served, firewood, renown_before, left, keepsakes_from }
 }

@@ -31,7 +31,7 @@ test "mistakes are explained, and the game goes on" with scenarios {
     expect replies(concat([[0xff], "\nbuy 20 turnips\nbuy 12 pepper\nbuy stock\nundo"])) == """
       That's nothing an innkeeper does. `help` lists what you can do.
       It won't fit. There's room for 12.9 L more.
-      That comes to 132d, and you have 40d.
+      That comes to 180d, and you have 40d.
       There's no more of that to be had, at any price.
       Gran's one rule: what goes in the pot comes out by the ladle, or not at all.
 

@@ -11,20 +11,20 @@ pub data Lot { amount: LotSize, usual_price: u8 } where 2 <= usual_price <= 50
 
 pub table lot(ingredient: Ingredient) -> Lot? {
   :turnips   => Lot { amount: kilogram, usual_price: 2 }
-  :cabbage   => Lot { amount: kilogram, usual_price: 4 }
-  :potatoes  => Lot { amount: kilogram, usual_price: 4 }
-  :carrots   => Lot { amount: kilogram, usual_price: 6 }
-  :onions    => Lot { amount: kilogram, usual_price: 6 }
-  :apples    => Lot { amount: kilogram, usual_price: 8 }
-  :mushrooms => Lot { amount: 500 * gram, usual_price: 10 }
-  :barley    => Lot { amount: 500 * gram, usual_price: 4 }
-  :beans     => Lot { amount: kilogram, usual_price: 6 }
-  :bones     => Lot { amount: kilogram, usual_price: 6 }
-  :eel       => Lot { amount: 500 * gram, usual_price: 8 }
-  :bacon     => Lot { amount: 500 * gram, usual_price: 16 }
-  :mutton    => Lot { amount: kilogram, usual_price: 22 }
-  :thyme     => Lot { amount: 100 * gram, usual_price: 8 }
-  :pepper    => Lot { amount: 50 * gram, usual_price: 14 }
+  :cabbage   => Lot { amount: kilogram, usual_price: 5 }
+  :potatoes  => Lot { amount: kilogram, usual_price: 6 }
+  :carrots   => Lot { amount: kilogram, usual_price: 8 }
+  :onions    => Lot { amount: kilogram, usual_price: 8 }
+  :apples    => Lot { amount: kilogram, usual_price: 10 }
+  :mushrooms => Lot { amount: 500 * gram, usual_price: 14 }
+  :barley    => Lot { amount: 500 * gram, usual_price: 6 }
+  :beans     => Lot { amount: kilogram, usual_price: 8 }
+  :bones     => Lot { amount: kilogram, usual_price: 10 }
+  :eel       => Lot { amount: 500 * gram, usual_price: 12 }
+  :bacon     => Lot { amount: 500 * gram, usual_price: 22 }
+  :mutton    => Lot { amount: kilogram, usual_price: 30 }
+  :thyme     => Lot { amount: 100 * gram, usual_price: 12 }
+  :pepper    => Lot { amount: 50 * gram, usual_price: 18 }
   :salt      => Lot { amount: 50 * gram, usual_price: 2 }
   :stock     => none
 }

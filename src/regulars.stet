@@ -56,6 +56,8 @@ pub fn liking(book: GuestBook, guest: Guest) -> Text {
   "{wants.loves.name}, {wants.thickness.name}, {wants.favorite.name}; not {wants.hates.name}"
 }
 
+const advice = "To delight someone, make what they love strong, and get a good kilo of their favorite tender for when they come."
+
 pub fn page(book: GuestBook) -> Text {
   gifts = Guest.all.filter(guest => book.has_keepsake(guest)).map(guest => "{keepsake(guest).0}")
   mantel = if gifts.is_empty() {
@@ -66,5 +68,6 @@ pub fn page(book: GuestBook) -> Text {
 
   row("", ["loves", "hates", "likes it", "favorite"], "delighted")
     + Guest.all.map(guest => guest_row(book, guest)).join("")
+    + paragraph(advice)
     + paragraph(mantel)
 }

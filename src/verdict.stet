@@ -1,7 +1,7 @@
 // What a guest makes of a bowl. Nothing here can see anything but the guest and the bowl.
 import ./guests { Guest, tastes }
 import ./pantry { Ingredient, Stage }
-import ./pot { Stew, gram }
+import ./pot { Stew }
 import ./taste { Flavor }
 
 // `pence` is what's paid for each bowl. Even the worst is paid for, so an inn can always recover.
@@ -54,16 +54,17 @@ pub table overpowering(flavor: Flavor) -> Int {
   else    => 70
 }
 
-// It takes this much of one ingredient in a bowl to notice it. Seasonings are never so much.
-const mouthful = 12 * gram
-
 fn amount_where(bowl: Stew, ingredient: Ingredient, stage: Stage) -> Int {
   bowl.batches.sum(batch => {
     if batch.ingredient == ingredient and batch.stage() == stage { batch.amount } else { 0 }
   })
 }
 
-pub fn is_undercooked(bowl: Stew) -> Bool { taste.percent_at(bowl, :raw) >= 3 }
+fn percent_of(bowl: Stew, ingredient: Ingredient, stage: Stage) -> Int {
+  100 * amount_where(bowl, ingredient, stage) / bowl.weight()
+}
+
+pub fn is_undercooked(bowl: Stew) -> Bool { taste.percent_at(bowl, :raw) >= 5 }
 pub fn is_burnt(bowl: Stew) -> Bool { taste.burnt(bowl) >= 10 }
 
 // What anyone at all would say of this bowl.
@@ -79,13 +80,14 @@ pub fn common_remarks(bowl: Stew) -> List<Remark> {
     if taste.level(bowl, flavor) >= overpowering(flavor) { remarks.push(:too_much(flavor)) }
   }
 
-  if Flavor.all.sum(flavor => taste.level(bowl, flavor)) < 50 { remarks.push(:bland) }
+  levels = Flavor.all.map(flavor => taste.level(bowl, flavor))
+  if levels.sum() < 50 and levels.all(level => level < strong) { remarks.push(:bland) }
   if taste.level(bowl, :bitter) >= noticeable { remarks.push(:bitter) }
   if taste.level(bowl, :salty) < 10 { remarks.push(:needs_salt) }
   if taste.percent_at(bowl, :tender) < 6 { remarks.push(:nothing_to_chew) }
   if taste.level(bowl, :savory) >= strong { remarks.push(:rich) }
 
-  melted = Ingredient.all.count(each => amount_where(bowl, each, :dissolved) >= mouthful / 3)
+  melted = Ingredient.all.count(each => percent_of(bowl, each, :dissolved) >= 1)
   if melted >= 6 { remarks.push(:deep) }
 
   remarks
@@ -120,9 +122,7 @@ fn personal_remarks(guest: Guest, bowl: Stew) -> List<Remark> {
     remarks.push(:disliked(wants.hates))
   }
 
-  if amount_where(bowl, wants.favorite, :tender) >= mouthful {
-    remarks.push(:favorite(wants.favorite))
-  }
+  if percent_of(bowl, wants.favorite, :tender) >= 3 { remarks.push(:favorite(wants.favorite)) }
 
   // One step from their liking passes without a word.
   steps_too_thick = Int(taste.thickness(bowl)) - Int(wants.thickness)

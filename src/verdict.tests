@@ -1,4 +1,4 @@
-import ./pot { Batch, bowl_size }
+import ./pot { Batch, bowl_size, gram }
 
 // A bowl with these grams of each ingredient at each stage, made up with water.
 fn bowl_of(parts: [(Ingredient, Stage, Int)]) -> Stew {
@@ -65,7 +65,7 @@ test "the day that something went in makes no difference" (guest: Guest, day: Si
 
 test "raw meat spoils a bowl that would have delighted" {
   var bowl = sweet_bowl(:tender)
-  bowl.water -= 12 * gram
-  bowl.batches.push(Batch { ingredient: :mutton, day: 2, amount: 12 * gram })
+  bowl.water -= 20 * gram
+  bowl.batches.push(Batch { ingredient: :mutton, day: 2, amount: 20 * gram })
   expect judge(:pip, bowl) == :unimpressed
 }

@@ -1,0 +1,141 @@
+// Whole games, played by simple innkeepers, to see that care is worth taking.
+import ./guests { Guest, tastes }
+import ./hearth
+import ./pot { Stew, liter }
+import ./road
+import ./service
+import ./taste { Flavor }
+import ./verdict
+
+type Keeper = only_water | only_turnips | routine | careful
+
+fn order(edit inn: Inn, line: Str) {
+  _ = respond(edit inn, command.parse(line) else panic("the line isn't blank"))
+}
+
+fn top_up(edit inn: Inn) {
+  short = (30 * liter - inn.pot.stew.weight()) / liter
+  if short > 0 { inn.add_water(short) }
+}
+
+// How well two days would go with the pot topped up: the money, and guests who are newly won.
+fn outlook(take inn: Inn) -> Int {
+  for _ in 0..2 {
+    top_up(edit inn)
+    _ = inn.open() catch _ { return 0 }
+  }
+
+  inn.purse + 2 * inn.renown + 15 * Guest.all.sum(guest => inn.book.delights(guest))
+}
+
+// Buys whatever most improves the outlook, until nothing does.
+fn shop_with_care(edit inn: Inn) {
+  loop {
+    options = Ingredient.all.filter_map(ingredient => {
+      var trial = copy inn
+      trial.buy(ingredient, 1) catch _ { return none }
+      (outlook(trial), ingredient)
+    })
+
+    (worth, best) = options.max_by(option => option.0) else return
+    if worth <= outlook(inn) - 3 { return }
+    inn.buy(best, 1)
+  }
+}
+
+const shopping_lists: List<List<Text>> = [
+  ["bones", "carrots", "salt"],
+  ["potatoes", "onions", "thyme"],
+  ["bacon", "apples", "barley"],
+]
+
+fn play(keeper: Keeper, seed: u64, days: Size) -> Inn {
+  var inn = Inn.new(seed)
+  for day in 0..days {
+    match keeper {
+      :only_water => {}
+      :only_turnips => order(edit inn, "buy 3 turnips")
+      :routine => for name in shopping_lists[day % 3] { order(edit inn, "buy {name}") }
+      :careful => shop_with_care(edit inn)
+    }
+
+    top_up(edit inn)
+    order(edit inn, if inn.purse >= 5 { "heat simmer" } else { "heat embers" })
+    order(edit inn, "open")
+  }
+
+  inn
+}
+
+test "a careful keeper beats a routine, and a routine beats living on turnips or water" {
+  set_time_limit(120s)
+  [water, turnips, routine, careful] = Keeper.all.map(keeper => play(keeper, 1, 14)) else {
+    panic("there are four keepers")
+  }
+
+  expect careful.renown > routine.renown > max(turnips.renown, water.renown)
+  expect careful.purse > max(routine.purse, max(turnips.purse, water.purse))
+}
+
+table best_source(flavor: Flavor) -> Ingredient {
+  :savory => :mutton
+  :sweet  => :carrots
+  :earthy => :mushrooms
+  :sour   => :apples
+  :herby  => :thyme
+  :fiery  => :pepper
+  :salty  => :salt
+  :bitter => :turnips
+}
+
+// The stew as it would be when the guest arrives, today or tomorrow.
+fn ahead(inn: Inn, guest: Guest) -> Stew {
+  var trial = copy inn.pot
+  if not inn.expected().has(guest) {
+    _ = service.run(edit trial, :simmer, inn.expected())
+    hearth.pass_the_night(edit trial)
+    trial.pour(max(30 * liter - trial.stew.weight(), 0))
+  }
+
+  for _ in hearth.dawn..guest.hour { trial.cook_for_an_hour(:simmer) }
+  trial.stew
+}
+
+// The next thing to buy for one guest. What's slow to cook goes in the day before they come.
+fn next_for(guest: Guest, inn: Inn) -> Ingredient? {
+  wants = tastes(guest)
+  stew = ahead(inn, guest)
+  noticed = verdict.remarks(guest, stew)
+  is_today = inn.expected().has(guest)
+  is_tomorrow = road.sure_to_come(inn.seed, inn.day + 1).has(guest)
+  wanted: List<(Bool, Ingredient)> = [
+    (noticed.has(:needs_salt), :salt),
+    (taste.level(stew, wants.loves) < verdict.strong, best_source(wants.loves)),
+    (not noticed.has(:favorite(wants.favorite)), wants.favorite),
+    (Int(taste.thickness(stew)) < Int(wants.thickness), :barley),
+    (not noticed.has(:rich), :bones),
+    (noticed.has(:nothing_to_chew), :onions),
+  ]
+  first = try wanted.first_where(((is_short, ingredient)) => {
+    is_slow = ingredient.tender_at > 2 * (guest.hour - 6)
+    is_short
+      and if is_slow { not is_today and (is_tomorrow or ingredient == :bones) } else { is_today }
+  })
+
+  first.1
+}
+
+test "every guest can be won by a keeper who cooks for them" {
+  guest = each(Guest.all)
+  var inn = Inn.new(3)
+  while not inn.book.has_keepsake(guest) {
+    expect inn.day < 60
+    top_up(edit inn)
+    while next_for(guest, inn) is some(wanted) {
+      inn.buy(wanted, 1) catch _ { break }
+    }
+
+    order(edit inn, if inn.purse >= 5 { "heat simmer" } else { "heat embers" })
+    order(edit inn, "open")
+  }
+}
