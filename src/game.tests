@@ -1,7 +1,8 @@
 // Whole games, played by simple innkeepers, to see that care is worth taking.
+import json
 import ./guests { Guest, tastes }
 import ./hearth
-import ./pot { Stew, liter }
+import ./pot { Heat, Stew, liter }
 import ./road
 import ./service
 import ./taste { Flavor }
@@ -125,17 +126,73 @@ fn next_for(guest: Guest, inn: Inn) -> Ingredient? {
   first.1
 }
 
+fn cook_for(edit inn: Inn, guest: Guest) {
+  top_up(edit inn)
+  while next_for(guest, inn) is some(wanted) {
+    inn.buy(wanted, 1) catch _ { break }
+  }
+
+  order(edit inn, if inn.purse >= 5 { "heat simmer" } else { "heat embers" })
+}
+
 test "every guest can be won by a keeper who cooks for them" {
   guest = each(Guest.all)
   var inn = Inn.new(3)
   while not inn.book.has_keepsake(guest) {
     expect inn.day < 60
-    top_up(edit inn)
-    while next_for(guest, inn) is some(wanted) {
-      inn.buy(wanted, 1) catch _ { break }
-    }
-
-    order(edit inn, if inn.purse >= 5 { "heat simmer" } else { "heat embers" })
+    cook_for(edit inn, guest)
     order(edit inn, "open")
   }
+}
+
+type Few = Int where 1 <= it <= 12
+type Move = buy(Ingredient, Few) | water(Few) | heat(Heat) | look | open
+
+fn Move.lines(self) -> List<Text> {
+  match self {
+    :buy(ingredient, lots) => ["buy {lots} {ingredient.name}"]
+    :water(liters) => ["water {liters}"]
+    :heat(heat) => ["heat {heat.name}"]
+    :look => ["taste", "pot", "market", "guests", "almanac", "help"]
+    :open => ["open"]
+  }
+}
+
+test "any game reads as whole lines that fit the page, and survives being saved" (
+  seed: u64,
+  moves: List<Move>,
+) {
+  var inn = Inn.new(seed)
+  for line in moves.flat_map(move => move.lines()) + ["heat embers", "open"] {
+    reply = respond(edit inn, command.parse(line) else panic("the line isn't blank"))
+    expect reply.ends_with("\n")
+    expect reply.lines().filter(each => each.char_count() > words.page_width).is_empty()
+  }
+
+  expect json.decode_saved<Inn>(json.encode(inn)) == inn
+}
+
+test "a pot that's never refilled turns guests away, but never empties" {
+  var inn = Inn.new(7)
+  heat = each(Heat.all)
+  var closing = ""
+  for _ in 0..8 {
+    order(edit inn, if inn.purse >= 12 { "heat {heat.name}" } else { "heat embers" })
+    closing = respond(edit inn, :open)
+  }
+
+  expect closing.contains("leaves hungry")
+  expect inn.pot.stew.weight() >= 4 * liter
+}
+
+test "the twelfth keepsake is marked once, and the game goes on" {
+  set_time_limit(120s)
+  var inn = Inn.new(3), endings = 0
+  for _ in 0..200 {
+    guest = Guest.all.first_where(each => not inn.book.has_keepsake(each)) else :hob
+    cook_for(edit inn, guest)
+    endings += respond(edit inn, :open).count(regulars.full_mantel)
+  }
+
+  expect (inn.book.keepsakes(), endings) == (12, 1)
 }
