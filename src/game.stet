@@ -55,13 +55,11 @@ fn buy(edit inn: Inn, ingredient: Ingredient, lots: Count) -> Text {
   left = "You have {inn.purse}d, and room for {words.volume(inn.pot.room())}."
   paragraph("{added}, for {purse - inn.purse}d. {left}")
     + paragraph(almanac.readiness(ingredient, inn.heat))
+    + morning.wood_warning(inn)
 }
 
 fn open(edit inn: Inn) -> Text {
-  closed = inn.open() catch _ {
-    return paragraph("You can't pay for the wood. {morning.fire_line(inn.heat)} Embers are free.")
-  }
-
+  closed = inn.open() catch _ { return morning.wood_warning(inn) }
   evening.page(closed, inn) + morning.page(inn)
 }
 
@@ -75,10 +73,10 @@ pub fn respond(edit inn: Inn, command: Command) -> Text {
     }
     :heat(heat) => {
       inn.set_heat(heat)
-      paragraph(morning.fire_line(heat))
+      paragraph(morning.fire_line(heat)) + morning.wood_warning(inn)
     }
     :open => open(edit inn)
-    :taste => tasting.page(inn)
+    :taste => tasting.page(inn) + morning.wood_warning(inn)
     :almanac => almanac.page()
     :guests => regulars.page(inn.book)
     :market => morning.market_board(inn)

@@ -196,3 +196,13 @@ test "the twelfth keepsake is marked once, and the game goes on" {
 
   expect (inn.book.keepsakes(), endings) == (12, 1)
 }
+
+test "a player who has spent the wood money is told at once" {
+  warning = "You can't pay 12d for today's wood. Lower the heat: embers are free.\n"
+  var inn = Inn.new(7)
+  expect not respond(edit inn, :heat(:boil)).contains(warning)
+  expect respond(edit inn, :buy(:pepper, 2)).ends_with(warning)
+  expect respond(edit inn, :taste).ends_with(warning)
+  expect respond(edit inn, :open) == warning
+  expect not respond(edit inn, :heat(:simmer)).contains("can't pay")
+}

@@ -25,6 +25,13 @@ pub fn fire_line(heat: Heat) -> Text {
   "The fire is {fire(heat)} ({if price == 0 { "free" } else { "{price}d a day" }})."
 }
 
+// Empty unless the purse is too light for the fire as it's set.
+pub fn wood_warning(inn: Inn) -> Text {
+  price = hearth.firewood(inn.heat)
+  if price <= inn.purse { return "" }
+  paragraph("You can't pay {price}d for today's wood. Lower the heat: embers are free.")
+}
+
 fn stall(offer: Offer) -> Text {
   note = match offer.supply {
     :glut => " cheap!"
