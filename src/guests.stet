@@ -36,3 +36,5 @@ pub table tastes(guest: Guest) -> Tastes {
 }
 
 claim every guest: Guest { tastes(guest).loves != tastes(guest).hates }
+
+expect Guest.all.map(guest => guest.hour).is_sorted()

@@ -59,3 +59,13 @@ test "today's cheap turnips are still shaping the flavor next week" (seed: u64) 
   expect taste.level(stew, :earthy) >= taste.level(without.pot.stew, :earthy) + 5
   expect taste.main_source(stew, :earthy) is some(Batch { ingredient: :turnips, day: 1, .. })
 }
+
+test "a day is sixteen hours at the chosen heat, and eight on embers" {
+  (heat, by_closing, by_dawn) =
+    each((Heat.embers, 16, 24), (Heat.simmer, 32, 40), (Heat.boil, 64, 72))
+  var inn = Inn.new(7)
+  inn.buy(:bones, 1)
+  inn.set_heat(heat)
+  expect inn.open().left.batches.last()?.cooked == by_closing
+  expect inn.pot.stew.batches.last()?.cooked == by_dawn
+}

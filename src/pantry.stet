@@ -21,7 +21,7 @@ pub table Ingredient | label: Str     | tender_at: Size | dissolved_at: Size {
   stock              | "Gran's stock" | 1               | 2
 }
 
-// Nothing goes in already cooked, and nothing skips being tender.
+// Everything goes in raw, and is tender before it dissolves.
 claim every ingredient: Ingredient { 0 < ingredient.tender_at < ingredient.dissolved_at }
 
 pub type Stage = raw | tender | dissolved
