@@ -14,3 +14,23 @@
 5. A guest judges the bowl in front of them by their own lasting tastes, and by nothing else.
 6. My pot never empties, and never overflows.
 7. I pay the posted price, I get every penny that my guests pay, and I'm never in debt.
+
+## Other rules that a player would notice
+- A liter weighs a kilogram. Neither the ladle nor the fire takes the last 4 liters, so a party may
+  go short or be turned away.
+- The inn is open from 6 am to 10 pm at the chosen heat, and is on embers overnight. The heat stays
+  as it was set until it's changed.
+- What's bought goes straight into the pot. There's no larder, and no undo. Tasting takes nothing.
+- Wood is paid for on opening: nothing for embers, 5d for a simmer and 12d for a boil.
+- A thick stew burns at a boil, and a stodgy or dry one at a simmer too. The burnt taste stays with
+  whatever was in the pot then.
+- A guest judges their party's first bowl, and pays 1d, 2d, 3d, 4d or 6d for each bowl by that
+  verdict. Even the worst stew earns something.
+- A bowl counts as raw once a twentieth of it is. A favorite counts once 3% of the bowl is that
+  ingredient, tender.
+- Renown follows recent verdicts, and a party that's turned away counts as disgusted. Three parties
+  come each day, and one more for each 20 points.
+- Each day one ware is half price and one is double. On the first day, the cheap one is turnips.
+- The guest book shows only what a guest loves until they've been served.
+- A file that isn't a playable inn is refused and left alone. If two runs share a file, the one that
+  finds it changed stops without saving. Both exit with 1. `--seed` is ignored for a saved game.
