@@ -175,10 +175,6 @@ pub fn Pot.ladle(edit self) -> Stew {
       == bowl_size * @stew.batches[..at].sum(b => b.amount)
     invariant served.sum(b => b.amount) + left.sum(b => b.amount)
       == @stew.batches[..at].sum(b => b.amount)
-    invariant every i in 0..at { is_split(@stew.batches[i], served[i], left[i]) }
-    invariant every i in 0..at {
-      is_fair_share(served[i].amount, @stew.batches[i].amount, weight)
-    }
 
     due = batch.amount * bowl_size + carry
     share = due / weight

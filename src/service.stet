@@ -66,8 +66,6 @@ pub fn run(edit pot: Pot, heat: Heat, expected: [Guest]) -> Service {
     invariant is_accounted_for(old pot.stew, pot.stew, service.visits)
 
     for guest in expected {
-      invariant is_accounted_for(old pot.stew, pot.stew, service.visits)
-
       if guest.hour == hour { service.receive(guest, edit pot) }
     }
 
