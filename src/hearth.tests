@@ -1,4 +1,4 @@
-import ./pot { kilogram, liter }
+import ./pot { Batch, kilogram, liter }
 
 fn burn(edit stewing: Pot, hours: Int, heat: Heat) {
   for _ in 0..hours { _ = burn_for_an_hour(edit stewing, heat) }
@@ -28,4 +28,19 @@ test "a burnt taste stays, and can only be thinned" {
   expect taste.burnt(stewing.stew) == 17
   stewing.pour(15 * liter)
   expect taste.burnt(stewing.stew) == 10
+}
+
+test "a dry stew burns on any fire but embers, however thin it is" {
+  dry = Stew { water: 0, batches: [Batch { ingredient: :stock, day: 0, amount: 5 * kilogram }] }
+  expect taste.thickness(dry) == :hearty
+  expect Heat.all.map(heat => catches(dry, heat)) == [false, true, true]
+  expect Heat.all.map(heat => catches(Stew { ..dry, water: 1 }, heat)) == [false, false, false]
+}
+
+test "a burn marks what was in the pot then, and nothing that goes in later" {
+  var stewing = with_barley(2)
+  burn(edit stewing, 3, :boil)
+  stewing.add(:carrots, kilogram, 2)
+  pass_the_night(edit stewing)
+  expect stewing.stew.batches.map(batch => batch.scorched) == [3, 3, 3, 3, 3, 3, 3, 0]
 }

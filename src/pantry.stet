@@ -27,6 +27,9 @@ claim every ingredient: Ingredient { 0 < ingredient.tender_at < ingredient.disso
 pub type Stage = raw | tender | dissolved
 
 pub fn Ingredient.stage_after(self, cooked: Size) -> Stage {
+  claim (result == :raw) == (cooked < @tender_at)
+  claim (result == :dissolved) == (cooked >= @dissolved_at)
+
   if cooked < @tender_at { :raw } else if cooked < @dissolved_at { :tender } else { :dissolved }
 }
 

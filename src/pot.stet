@@ -95,22 +95,37 @@ pub fn Pot.pour(edit self, water: Amount) {
   @stew.water += water
 }
 
-// Whether `now` is all of `was`, after an hour at this heat.
-spec fn has_cooked_an_hour(was: Batch, now: Batch, heat: Heat) -> Bool {
+// Whether `now` is some of `was`, after these hours at this heat. No stage or burn is ever undone.
+pub spec fn has_cooked(was: Batch, now: Batch, heat: Heat, hours: Int) -> Bool {
   now.ingredient == was.ingredient
     and now.day == was.day
-    and now.amount == was.amount
     and Int(now.stage()) >= Int(was.stage())
-    and (now.stage() == :dissolved or now.cooked == was.cooked + heat.pace)
-    and now.cooked <= was.cooked + heat.pace
+    and (now.stage() == :dissolved or now.cooked == was.cooked + hours * heat.pace)
+    and now.cooked <= was.cooked + hours * heat.pace
+    and now.scorched >= was.scorched
+}
+
+// Whether `lost` is the steam of these hours. It's less only if what's `left` has no more to give.
+pub spec fn is_steam(lost: Int, left: Stew, heat: Heat, hours: Int) -> Bool {
+  0 <= lost <= hours * heat.steam
+    and (lost == hours * heat.steam or left.water == 0 or weight_of(left) == dregs)
+}
+
+// Whether `now` is all of `was` but its steam, after these hours at this heat, of which it spent
+// `burning` stuck to the bottom.
+pub spec fn has_stewed(was: Stew, now: Stew, heat: Heat, hours: Int, burning: Int) -> Bool {
+  is_steam(was.water - now.water, now, heat, hours)
+    and now.batches.size == was.batches.size
+    and every at, batch in was.batches {
+      has_cooked(batch, now.batches[at], heat, hours)
+        and now.batches[at].amount == batch.amount
+        and now.batches[at].scorched == batch.scorched + burning
+    }
 }
 
 pub fn Pot.cook_for_an_hour(edit self, heat: Heat) {
   // Boiling removes only water, and nothing is ever uncooked.
-  claim @stew.batches.size == (old @stew.batches).size
-  claim every at, was in old @stew.batches { has_cooked_an_hour(was, @stew.batches[at], heat) }
-  claim old @stew.water - heat.steam <= @stew.water <= old @stew.water
-  claim @stew.water == old @stew.water - heat.steam or @stew.water == 0 or weight_of(@stew) == dregs
+  claim has_stewed(old @stew, @stew, heat, hours: 1, burning: 0)
 
   steam = min(heat.steam, min(@stew.water, @stew.weight() - dregs))
   @stew = Stew {
@@ -124,7 +139,7 @@ pub fn Pot.scorch(edit self) {
   claim @stew.water == old @stew.water
   claim @stew.batches.size == (old @stew.batches).size
   claim every at, was in old @stew.batches {
-    @stew.batches[at] == Batch { ..was, scorched: @stew.batches[at].scorched }
+    @stew.batches[at] == Batch { ..was, scorched: was.scorched + 1 }
   }
 
   @stew.batches = @stew.batches.map(batch => Batch { ..batch, scorched: batch.scorched + 1 })
