@@ -42,7 +42,8 @@ fn survivor(ingredient: Ingredient, batches: [Batch]) -> Text {
 
 // Lists every ingredient in the pot, with the most plentiful first.
 pub fn survivors(stew: Stew) -> Text {
-  var groups = stew.batches.group_by(batch => batch.ingredient).entry_list()
+  present = stew.batches.filter(batch => batch.amount > 0)
+  var groups = present.group_by(batch => batch.ingredient).entry_list()
   groups.sort_by(group => -group.value.sum(batch => batch.amount))
 
   survivor_row("", Stage.all.map(stage => "{stage.name}"), "oldest from")

@@ -20,6 +20,13 @@ test "the survivors are listed by ingredient and stage, with the oldest batch's 
   ]
 }
 
+test "what has been served to the last milligram isn't a survivor, or the oldest" {
+  finished = [Ingredient.eel, :turnips].map(ingredient => Batch { ingredient, day: 1, amount: 0 })
+  left: List<Batch> = [Batch { ingredient: :turnips, day: 6, amount: kilogram }]
+  expect survivors(Stew { water: liter, batches: finished + left })
+    == survivors(Stew { water: liter, batches: left })
+}
+
 test "the day closes with each guest's comment, the takings and the survivors" (seed: u64) {
   var inn = Inn.new(seed)
   evening = inn.open()

@@ -5,7 +5,7 @@ import ./guests { Guest }
 import ./hearth
 import ./market
 import ./pantry { Ingredient }
-import ./pot { Batch, Heat, Pot, Stew, liter }
+import ./pot { Batch, Heat, Pot, Stew, has_stewed, liter, unfinished }
 import ./road { Renown }
 import ./service { Service }
 
@@ -74,7 +74,8 @@ pub fn Inn.set_heat(edit self, heat: Heat) {
 
 pub fn Inn.expected(self) -> List<Guest> { road.travelers(@seed, @day, @renown) }
 
-// What there is to tell at the close of a day. `left` is the pot at closing time.
+// What there is to tell at the close of a day. `left` is the pot at closing time, with an entry for
+// every batch that was there at dawn.
 pub data Evening {
   day: Size,
   service: Service,
@@ -104,6 +105,12 @@ pub fn Inn.open(edit self) -> Evening {
       and service.is_accounted_for(was.pot.stew, @pot.stew, result.service.visits)
   }
 
+  // By day the pot loses only bowls and steam, and by night only steam. Nothing is added to it.
+  claim if succeeds {
+    service.has_served(was.pot.stew, result.left, was.heat, hours: 16, result.service)
+      and has_stewed(unfinished(result.left), @pot.stew, :embers, hours: 8, burning: 0)
+  }
+
   firewood = hearth.firewood(@heat)
   if firewood > @purse { fail Refusal.too_dear(firewood) }
 
@@ -115,6 +122,7 @@ pub fn Inn.open(edit self) -> Evening {
   @purse = @purse - firewood + served.takings()
   @renown = road.renown_after(@renown, served)
 
+  @pot.forget_finished()
   hearth.pass_the_night(edit @pot)
   @day += 1
   Evening { day, service: served, firewood, renown_before, left, keepsakes_from }

@@ -203,10 +203,13 @@ pub fn Pot.ladle(edit self) -> Stew {
   Stew { water, batches: served }
 }
 
+pub spec fn unfinished(stew: Stew) -> Stew {
+  Stew { ..stew, batches: stew.batches.filter(batch => batch.amount > 0) }
+}
+
 // Drops the entries of batches that have been served to the last milligram.
 pub fn Pot.forget_finished(edit self) {
-  claim @stew.batches == (old @stew.batches).filter(batch => batch.amount > 0)
-  claim @stew.water == old @stew.water
+  claim @stew == unfinished(old @stew)
   claim every ingredient: Ingredient {
     amount_of(@stew.batches, ingredient) == amount_of(old @stew.batches, ingredient)
   }

@@ -2,7 +2,9 @@
 import ./guests { Guest }
 import ./hearth
 import ./pantry { Ingredient }
-import ./pot { Heat, Pot, Stew, amount_of }
+import ./pot {
+  Batch, Heat, Pot, Stew, amount_of, bowl_size, dregs, has_cooked, is_steam, weight_of,
+}
 import ./verdict { Verdict }
 
 // The guest eats the first bowl, and pays for the whole party by what they make of it.
@@ -35,15 +37,56 @@ pub spec fn is_accounted_for(was: Stew, left: Stew, visits: [Visit]) -> Bool {
   }
 }
 
+// A bowl has an entry for every batch in the pot, so a batch is known by its place, `at`.
+spec fn portion_in(bowls: [Stew], at: Int) -> Int {
+  bowls.sum(bowl => bowl.batches.get(at)?.amount else 0)
+}
+
+spec fn portion_served(visits: [Visit], at: Int) -> Int {
+  visits.sum(visit => portion_in(visit.bowls, at))
+}
+
+spec fn water_in(bowls: [Stew]) -> Int { bowls.sum(bowl => bowl.water) }
+spec fn water_served(visits: [Visit]) -> Int { visits.sum(visit => water_in(visit.bowls)) }
+
+// Whether `left` is all of `was` but its steam and the guests' bowls, after these hours at this
+// heat. All of it has been burned if the stew caught, and none of it otherwise.
+pub spec fn has_served(was: Stew, left: Stew, heat: Heat, hours: Int, service: Service) -> Bool {
+  is_steam(was.water - left.water - water_served(service.visits), left, heat, hours)
+    and left.batches.size == was.batches.size
+    and every at, batch in was.batches {
+      has_cooked(batch, left.batches[at], heat, hours)
+        and left.batches[at].amount + portion_served(service.visits, at) == batch.amount
+        and (left.batches[at].scorched > batch.scorched) == (service.caught_at is not none)
+    }
+}
+
+// Whether `bowls` and `left` together are `was`, with nothing about it changed.
+spec fn is_ladled_out(was: Stew, left: Stew, bowls: [Stew]) -> Bool {
+  left.water + water_in(bowls) == was.water
+    and weight_of(left) + bowls.size * bowl_size == weight_of(was)
+    and left.batches.size == was.batches.size
+    and every at, batch in was.batches {
+      left.batches[at] == Batch { ..batch, amount: left.batches[at].amount }
+        and left.batches[at].amount + portion_in(bowls, at) == batch.amount
+    }
+}
+
 // Ladles as many of the bowls as the pot can spare.
 fn ladle_for(edit pot: Pot, wanted: Size) -> List<Stew> {
+  claim is_ladled_out(old pot.stew, pot.stew, result)
   claim every ingredient: Ingredient {
     amount_of(pot.stew.batches, ingredient) + amount_in(result, ingredient)
       == amount_of(old pot.stew.batches, ingredient)
   }
 
   var bowls = List<Stew>()
-  while bowls.size < wanted and pot.bowls_left() > 0 { bowls.push(pot.ladle()) }
+  while bowls.size < wanted and pot.bowls_left() > 0 {
+    invariant is_ladled_out(old pot.stew, pot.stew, bowls)
+
+    bowls.push(pot.ladle())
+  }
+
   bowls
 }
 
@@ -61,11 +104,17 @@ pub fn run(edit pot: Pot, heat: Heat, expected: [Guest]) -> Service {
   // Whatever isn't in the pot at closing time went out in someone's bowl.
   claim is_accounted_for(old pot.stew, pot.stew, result.visits)
 
+  // That goes for each batch and, but for the steam, for the water too.
+  claim has_served(old pot.stew, pot.stew, heat, hours: 16, result)
+
   var service = Service {}
   for hour in hearth.dawn..hearth.closing_time {
     invariant is_accounted_for(old pot.stew, pot.stew, service.visits)
+    invariant has_served(old pot.stew, pot.stew, heat, hour - hearth.dawn, service)
 
     for guest in expected {
+      invariant has_served(old pot.stew, pot.stew, heat, hour - hearth.dawn, service)
+
       if guest.hour == hour { service.receive(guest, edit pot) }
     }
 
@@ -73,6 +122,5 @@ pub fn run(edit pot: Pot, heat: Heat, expected: [Guest]) -> Service {
     if caught and service.caught_at is none { service.caught_at = hour }
   }
 
-  pot.forget_finished()
   service
 }
