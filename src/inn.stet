@@ -107,7 +107,9 @@ pub fn Inn.open(edit self) -> Evening {
 
   // By day the pot loses only bowls and steam, and by night only steam. Nothing is added to it.
   claim if succeeds {
-    service.has_served(was.pot.stew, result.left, was.heat, hours: 16, result.service)
+    service.has_served(was.pot.stew, result.left, was.heat, hours: 16, result.service.visits)
+      and service.shows_burn(was.pot.stew, result.left, result.service.caught_at is not none)
+      and service.are_served_from(was.pot.stew, was.heat, result.service.visits)
       and has_stewed(unfinished(result.left), @pot.stew, :embers, hours: 8, burning: 0)
   }
 

@@ -157,6 +157,18 @@ spec fn is_split(was: Batch, served: Batch, left: Batch) -> Bool {
     and left == Batch { ..was, amount: left.amount }
 }
 
+// Whether `bowl` is a full bowl, with its share of the water and of every batch of `stew`.
+pub spec fn is_bowl_of(stew: Stew, bowl: Stew) -> Bool {
+  opaque
+  weight_of(bowl) == bowl_size
+    and is_fair_share(bowl.water, stew.water, weight_of(stew))
+    and bowl.batches.size == stew.batches.size
+    and every at, batch in stew.batches {
+      bowl.batches[at] == Batch { ..batch, amount: bowl.batches[at].amount }
+        and is_fair_share(bowl.batches[at].amount, batch.amount, weight_of(stew))
+    }
+}
+
 pub fn Pot.bowls_left(self) -> Size { (@stew.weight() - dregs) / bowl_size }
 
 // The bowl has an entry for every batch in the pot, even where its share rounds to nothing.
@@ -176,10 +188,7 @@ pub fn Pot.ladle(edit self) -> Stew {
   }
 
   // It takes the same share of everything, to within a milligram.
-  claim is_fair_share(result.water, was.water, weight_of(was))
-  claim every at, batch in was.batches {
-    is_fair_share(result.batches[at].amount, batch.amount, weight_of(was))
-  }
+  claim is_bowl_of(was, result)
 
   // What one share loses to rounding is carried to the next, so that the bowl is exactly full.
   weight = @stew.weight()

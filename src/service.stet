@@ -3,7 +3,7 @@ import ./guests { Guest }
 import ./hearth
 import ./pantry { Ingredient }
 import ./pot {
-  Batch, Heat, Pot, Stew, amount_of, bowl_size, dregs, has_cooked, is_steam, weight_of,
+  Batch, Heat, Pot, Stew, amount_of, bowl_size, dregs, has_cooked, is_bowl_of, is_steam, weight_of,
 }
 import ./verdict { Verdict }
 
@@ -50,15 +50,20 @@ spec fn water_in(bowls: [Stew]) -> Int { bowls.sum(bowl => bowl.water) }
 spec fn water_served(visits: [Visit]) -> Int { visits.sum(visit => water_in(visit.bowls)) }
 
 // Whether `left` is all of `was` but its steam and the guests' bowls, after these hours at this
-// heat. All of it has been burned if the stew caught, and none of it otherwise.
-pub spec fn has_served(was: Stew, left: Stew, heat: Heat, hours: Int, service: Service) -> Bool {
-  is_steam(was.water - left.water - water_served(service.visits), left, heat, hours)
+// heat.
+pub spec fn has_served(was: Stew, left: Stew, heat: Heat, hours: Int, visits: [Visit]) -> Bool {
+  is_steam(was.water - left.water - water_served(visits), left, heat, hours)
     and left.batches.size == was.batches.size
     and every at, batch in was.batches {
       has_cooked(batch, left.batches[at], heat, hours)
-        and left.batches[at].amount + portion_served(service.visits, at) == batch.amount
-        and (left.batches[at].scorched > batch.scorched) == (service.caught_at is not none)
+        and left.batches[at].amount + portion_served(visits, at) == batch.amount
     }
+}
+
+// Whether every batch has been burned if the stew `caught`, and none has otherwise.
+pub spec fn shows_burn(was: Stew, left: Stew, caught: Bool) -> Bool {
+  left.batches.size == was.batches.size
+    and every at, batch in was.batches { (left.batches[at].scorched > batch.scorched) == caught }
 }
 
 // Whether `bowls` and `left` together are `was`, with nothing about it changed.
@@ -72,9 +77,32 @@ spec fn is_ladled_out(was: Stew, left: Stew, bowls: [Stew]) -> Bool {
     }
 }
 
+// Whether each bowl is a share of what the bowls before it left of `was`.
+spec fn are_bowls_of(was: Stew, bowls: [Stew]) -> Bool {
+  opaque
+  if bowls.is_empty() { return true }
+  earlier = bowls[..bowls.size - 1]
+  are_bowls_of(was, earlier) and any left: Stew {
+    is_ladled_out(was, left, earlier) and is_bowl_of(left, bowls[bowls.size - 1])
+  }
+}
+
+// Whether each party's bowls came from the pot as it stood when they arrived.
+pub spec fn are_served_from(was: Stew, heat: Heat, visits: [Visit]) -> Bool {
+  opaque
+  if visits.is_empty() { return true }
+  earlier = visits[..visits.size - 1]
+  visit = visits[visits.size - 1]
+  are_served_from(was, heat, earlier) and any stew: Stew {
+    has_served(was, stew, heat, visit.guest.hour - hearth.dawn, earlier)
+      and are_bowls_of(stew, visit.bowls)
+  }
+}
+
 // Ladles as many of the bowls as the pot can spare.
 fn ladle_for(edit pot: Pot, wanted: Size) -> List<Stew> {
   claim is_ladled_out(old pot.stew, pot.stew, result)
+  claim are_bowls_of(old pot.stew, result)
   claim every ingredient: Ingredient {
     amount_of(pot.stew.batches, ingredient) + amount_in(result, ingredient)
       == amount_of(old pot.stew.batches, ingredient)
@@ -83,6 +111,7 @@ fn ladle_for(edit pot: Pot, wanted: Size) -> List<Stew> {
   var bowls = List<Stew>()
   while bowls.size < wanted and pot.bowls_left() > 0 {
     invariant is_ladled_out(old pot.stew, pot.stew, bowls)
+    invariant are_bowls_of(old pot.stew, bowls)
 
     bowls.push(pot.ladle())
   }
@@ -105,15 +134,21 @@ pub fn run(edit pot: Pot, heat: Heat, expected: [Guest]) -> Service {
   claim is_accounted_for(old pot.stew, pot.stew, result.visits)
 
   // That goes for each batch and, but for the steam, for the water too.
-  claim has_served(old pot.stew, pot.stew, heat, hours: 16, result)
+  claim has_served(old pot.stew, pot.stew, heat, hours: 16, result.visits)
+  claim shows_burn(old pot.stew, pot.stew, result.caught_at is not none)
+  claim are_served_from(old pot.stew, heat, result.visits)
 
   var service = Service {}
   for hour in hearth.dawn..hearth.closing_time {
     invariant is_accounted_for(old pot.stew, pot.stew, service.visits)
-    invariant has_served(old pot.stew, pot.stew, heat, hour - hearth.dawn, service)
+    invariant has_served(old pot.stew, pot.stew, heat, hour - hearth.dawn, service.visits)
+    invariant shows_burn(old pot.stew, pot.stew, service.caught_at is not none)
+    invariant are_served_from(old pot.stew, heat, service.visits)
 
     for guest in expected {
-      invariant has_served(old pot.stew, pot.stew, heat, hour - hearth.dawn, service)
+      invariant has_served(old pot.stew, pot.stew, heat, hour - hearth.dawn, service.visits)
+      invariant shows_burn(old pot.stew, pot.stew, service.caught_at is not none)
+      invariant are_served_from(old pot.stew, heat, service.visits)
 
       if guest.hour == hour { service.receive(guest, edit pot) }
     }
