@@ -31,15 +31,51 @@ pub fn GuestBook.sign(edit self, guest: Guest, opinion: Verdict) -> Bool {
   claim if result { opinion == :delighted }
   claim every other: Guest { @delights(other) >= (old self).delights(other) }
 
+  // Each delight counts, up to the third, and only that guest's entry changes.
+  claim @entries.get(guest)
+    == min((old self).delights(guest) + if opinion == :delighted { 1 } else { 0 }, 3)
+  claim every other: Guest {
+    other == guest or @entries.get(other) == (old @entries).get(other)
+  }
+
   counts = opinion == :delighted and not @has_keepsake(guest)
   @entries[guest] = @delights(guest) + if counts { 1 } else { 0 }
   counts and @has_keepsake(guest)
 }
 
+spec fn times_delighted(visits: [Visit], guest: Guest) -> Int {
+  visits.count(visit => visit.guest == guest and visit.verdict() == :delighted)
+}
+
+// Whether `now` is `was` with these visits written in, and `givers` are those who have just been
+// delighted for the third time.
+pub spec fn has_recorded(was: GuestBook, now: GuestBook, visits: [Visit], givers: [Guest]) -> Bool {
+  every guest: Guest {
+    now.entries.has(guest) == (was.entries.has(guest) or visits.any(visit => visit.guest == guest))
+      and now.delights(guest) == min(was.delights(guest) + times_delighted(visits, guest), 3)
+      and givers.count(giver => giver == guest)
+        == if was.delights(guest) < 3 and now.delights(guest) == 3 { 1 } else { 0 }
+  }
+}
+
+// Whether each of the `givers` was delighted today, and had left no keepsake before.
+pub spec fn are_newly_won(was: GuestBook, visits: [Visit], givers: [Guest]) -> Bool {
+  every giver in givers {
+    not was.has_keepsake(giver)
+      and any visit in visits { visit.guest == giver and visit.verdict() == :delighted }
+  }
+}
+
 // Returns those who left a keepsake.
 pub fn GuestBook.sign_all(edit self, visits: [Visit]) -> List<Guest> {
+  claim has_recorded(old self, self, visits, result)
+  claim are_newly_won(old self, visits, result)
+
   var givers = List<Guest>()
-  for visit in visits {
+  for at, visit in visits {
+    invariant has_recorded(old self, self, visits[..at], givers)
+    invariant are_newly_won(old self, visits, givers)
+
     if @sign(visit.guest, visit.verdict()) { givers.push(visit.guest) }
   }
 

@@ -38,6 +38,8 @@ pub table firewood(heat: Heat) -> Size {
   :boil   => 12
 }
 
+claim firewood(:embers) == 0 and firewood(:simmer) == 5 and firewood(:boil) == 12
+
 // Returns whether the stew caught.
 pub fn burn_for_an_hour(edit pot: Pot, heat: Heat) -> Bool {
   claim result == catches(old pot.stew, heat)

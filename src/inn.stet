@@ -96,7 +96,13 @@ pub fn Inn.open(edit self) -> Evening {
   claim if succeeds {
     @day == was.day + 1
       and result.firewood == hearth.firewood(was.heat)
-      and @purse == was.purse - result.firewood + result.service.takings()
+      and @purse == was.purse - result.firewood + service.owed(result.service.visits)
+  }
+
+  // Everyone on the road is fed, for as long as the pot can spare a bowl.
+  claim if succeeds {
+    service.saw_everyone(result.service, was.expected())
+      and service.fed_all_it_could(result.service, result.left)
   }
 
   // The only way out of the pot is in a guest's bowl.
@@ -111,6 +117,12 @@ pub fn Inn.open(edit self) -> Evening {
       and service.shows_burn(was.pot.stew, result.left, result.service.caught_at is not none)
       and service.are_served_from(was.pot.stew, was.heat, result.service.visits)
       and has_stewed(unfinished(result.left), @pot.stew, :embers, hours: 8, burning: 0)
+  }
+
+  // A keepsake comes at a guest's third delight, and at no other time.
+  claim if succeeds {
+    guest_book.has_recorded(was.book, @book, result.service.visits, result.keepsakes_from)
+      and guest_book.are_newly_won(was.book, result.service.visits, result.keepsakes_from)
   }
 
   firewood = hearth.firewood(@heat)

@@ -11,7 +11,26 @@ import ./verdict { Verdict }
 pub data Visit { guest: Guest, bowls: List<Stew> } where bowls.size >= 1
 
 pub fn Visit.verdict(self) -> Verdict { verdict.judge(@guest, @bowls[0]) }
-pub fn Visit.paid(self) -> Size { @bowls.size * @verdict().pence }
+
+// The prices in NOTES.md, written apart from the table that the code reads.
+spec fn owed_for(visit: Visit) -> Int {
+  visit.bowls.size * match verdict.judge(visit.guest, visit.bowls[0]) {
+    :disgusted => 1
+    :unimpressed => 2
+    :content => 3
+    :pleased => 4
+    :delighted => 6
+  }
+}
+
+pub spec fn owed(visits: [Visit]) -> Int { visits.sum(visit => owed_for(visit)) }
+
+pub fn Visit.paid(self) -> Size {
+  claim result == owed_for(self)
+  claim result >= @bowls.size  // Nobody eats for nothing.
+
+  @bowls.size * @verdict().pence
+}
 
 pub data Service {
   visits: List<Visit> = [],
@@ -19,7 +38,33 @@ pub data Service {
   caught_at: Size? = none,  // the hour at which the stew first burned
 }
 
-pub fn Service.takings(self) -> Size { @visits.sum(visit => visit.paid()) }
+pub fn Service.takings(self) -> Size {
+  claim result == owed(@visits)
+
+  @visits.sum(visit => visit.paid())
+}
+
+spec fn times_seen(service: Service, guest: Guest) -> Int {
+  service.visits.count(visit => visit.guest == guest)
+    + service.turned_away.count(each => each == guest)
+}
+
+// Whether all who were `expected`, and no others, were either served or turned away.
+pub spec fn saw_everyone(service: Service, expected: [Guest]) -> Bool {
+  every guest: Guest {
+    times_seen(service, guest) == expected.count(each => each == guest)
+  }
+}
+
+spec fn is_spent(stew: Stew) -> Bool { weight_of(stew) < dregs + bowl_size }
+
+// Whether nobody got more than they asked for, or got less while the pot could spare a bowl.
+pub spec fn fed_all_it_could(service: Service, left: Stew) -> Bool {
+  (service.turned_away.is_empty() or is_spent(left)) and every visit in service.visits {
+    visit.bowls.size <= visit.guest.bowls
+      and (visit.bowls.size == visit.guest.bowls or is_spent(left))
+  }
+}
 
 spec fn amount_in(bowls: [Stew], ingredient: Ingredient) -> Int {
   bowls.sum(bowl => amount_of(bowl.batches, ingredient))
@@ -103,6 +148,7 @@ pub spec fn are_served_from(was: Stew, heat: Heat, visits: [Visit]) -> Bool {
 fn ladle_for(edit pot: Pot, wanted: Size) -> List<Stew> {
   claim is_ladled_out(old pot.stew, pot.stew, result)
   claim are_bowls_of(old pot.stew, result)
+  claim result.size <= wanted and (result.size == wanted or is_spent(pot.stew))
   claim every ingredient: Ingredient {
     amount_of(pot.stew.batches, ingredient) + amount_in(result, ingredient)
       == amount_of(old pot.stew.batches, ingredient)
@@ -120,6 +166,11 @@ fn ladle_for(edit pot: Pot, wanted: Size) -> List<Stew> {
 }
 
 fn Service.receive(edit self, guest: Guest, edit pot: Pot) {
+  claim every other: Guest {
+    times_seen(self, other) == times_seen(old self, other) + if other == guest { 1 } else { 0 }
+  }
+
+  claim if fed_all_it_could(old self, old pot.stew) { fed_all_it_could(self, pot.stew) }
   claim every ingredient: Ingredient {
     amount_of(pot.stew.batches, ingredient) + amount_served(@visits, ingredient)
       == amount_of(old pot.stew.batches, ingredient) + amount_served(old @visits, ingredient)
@@ -138,17 +189,37 @@ pub fn run(edit pot: Pot, heat: Heat, expected: [Guest]) -> Service {
   claim shows_burn(old pot.stew, pot.stew, result.caught_at is not none)
   claim are_served_from(old pot.stew, heat, result.visits)
 
+  claim saw_everyone(result, expected)
+  claim fed_all_it_could(result, pot.stew)
+
   var service = Service {}
   for hour in hearth.dawn..hearth.closing_time {
     invariant is_accounted_for(old pot.stew, pot.stew, service.visits)
     invariant has_served(old pot.stew, pot.stew, heat, hour - hearth.dawn, service.visits)
     invariant shows_burn(old pot.stew, pot.stew, service.caught_at is not none)
     invariant are_served_from(old pot.stew, heat, service.visits)
+    invariant fed_all_it_could(service, pot.stew)
+    invariant every other: Guest {
+      times_seen(service, other)
+        == if other.hour < hour { expected.count(each => each == other) } else { 0 }
+    }
 
-    for guest in expected {
+    for at, guest in expected {
       invariant has_served(old pot.stew, pot.stew, heat, hour - hearth.dawn, service.visits)
       invariant shows_burn(old pot.stew, pot.stew, service.caught_at is not none)
       invariant are_served_from(old pot.stew, heat, service.visits)
+      invariant fed_all_it_could(service, pot.stew)
+      invariant every other: Guest {
+        come = if other.hour < hour {
+          expected
+        } else if other.hour == hour {
+          expected[..at]
+        } else {
+          []
+        }
+
+        times_seen(service, other) == come.count(each => each == other)
+      }
 
       if guest.hour == hour { service.receive(guest, edit pot) }
     }

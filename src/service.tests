@@ -32,3 +32,12 @@ test "the hour at which the stew catches is noted" {
   stewing.add(:barley, 3 * kilogram, 1)
   expect run(edit stewing, :boil, []).caught_at == 10
 }
+
+test "a party pays for every bowl by the verdict on its first" {
+  water = Stew { water: bowl_size, batches: [] }
+  var stewing = Pot.inherited()
+  stew = stewing.ladle()
+  expect (verdict.judge(:pip, water), verdict.judge(:pip, stew)) == (:disgusted, :content)
+  expect Visit { guest: :pip, bowls: [water, stew, stew] }.paid() == 3
+  expect Visit { guest: :pip, bowls: [stew, water, water] }.paid() == 9
+}
