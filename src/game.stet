@@ -63,8 +63,25 @@ fn open(edit inn: Inn) -> Text {
   evening.page(closed, inn) + morning.page(inn)
 }
 
+// What a command is meant to do to the inn. It's only for claims to compare `respond` with.
+fn after_command(take inn: Inn, command: Command) -> Inn {
+  match command {
+    :buy(ingredient, lots) => inn.buy(ingredient, lots) catch _ {}
+    :water(liters) => inn.add_water(liters) catch _ {}
+    :heat(heat) => inn.set_heat(heat)
+    :open => _ = inn.open() catch _ { return inn }
+    :taste | :almanac | :guests | :market | :pot | :help | :quit => {}
+  }
+
+  inn
+}
+
 // The reply is whole lines.
 pub fn respond(edit inn: Inn, command: Command) -> Text {
+  // Looking at something changes nothing, and a move does what was asked and no more.
+  claim if command is not :buy(_, _) | :water(_) | :heat(_) | :open { identical(inn, old inn) }
+  claim identical(inn, after_command(old inn, command))
+
   match command {
     :buy(ingredient, lots) => buy(edit inn, ingredient, lots)
     :water(liters) => {

@@ -20,6 +20,19 @@ pub type Inn {
   pub readonly pot: Pot,
   pub readonly book: GuestBook,
 }
+  // The heat stays as it was set until it's changed, and prices and travelers can't be redrawn.
+  claim every method except [set_heat] { @heat == old @heat }
+  claim every method { @seed == old @seed }
+
+  // Until the doors open, no time passes, nothing is earned, and nothing leaves the pot.
+  claim every method except [open] {
+    @day == old @day
+      and @renown == old @renown
+      and identical(@book, old @book)
+      and @purse <= old @purse
+      and @pot.stew.water >= old @pot.stew.water
+      and @pot.stew.batches.starts_with(old @pot.stew.batches)
+  }
 
 pub Inn is Json { is_saved = true }
 
