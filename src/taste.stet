@@ -92,7 +92,7 @@ fn contribution(batch: Batch, flavor: Flavor) -> Int {
   batch.amount * character(batch.ingredient, batch.stage()).strength(flavor)
 }
 
-// Most people notice a flavor at 10, and find it strong at 30.
+// Guests notice a flavor at 15, and find it strong at 30.
 pub fn level(stew: Stew, flavor: Flavor) -> Int {
   stew.batches.sum(batch => contribution(batch, flavor)) / stew.weight()
 }

@@ -1,7 +1,7 @@
 // What a guest makes of a bowl. Nothing here can see anything but the guest and the bowl.
 import ./guests { Guest, tastes }
 import ./pantry { Ingredient, Stage }
-import ./pot { Stew }
+import ./pot { Stew, weight_of }
 import ./taste { Flavor }
 
 // `pence` is what's paid for each bowl. Even the worst is paid for, so an inn can always recover.
@@ -64,11 +64,20 @@ fn percent_of(bowl: Stew, ingredient: Ingredient, stage: Stage) -> Int {
   100 * amount_where(bowl, ingredient, stage) / bowl.weight()
 }
 
-pub fn is_undercooked(bowl: Stew) -> Bool { taste.percent_at(bowl, :raw) >= 5 }
+pub fn is_undercooked(bowl: Stew) -> Bool {
+  // A bowl counts as raw once a twentieth of it is.
+  spec raw = bowl.batches.sum(batch => if batch.stage() == :raw { batch.amount } else { 0 })
+  claim result == (20 * raw >= weight_of(bowl))
+
+  taste.percent_at(bowl, :raw) >= 5
+}
+
 pub fn is_burnt(bowl: Stew) -> Bool { taste.burnt(bowl) >= 10 }
 
 // What anyone at all would say of this bowl.
 pub fn common_remarks(bowl: Stew) -> List<Remark> {
+  claim result.sum(remark => points(remark)) <= 2  // Nobody is won without their own tastes.
+
   var remarks = List<Remark>()
   if is_burnt(bowl) { remarks.push(:burnt) }
   if is_undercooked(bowl) {
@@ -93,6 +102,17 @@ pub fn common_remarks(bowl: Stew) -> List<Remark> {
   remarks
 }
 
+fn has_enough_of(bowl: Stew, favorite: Ingredient) -> Bool {
+  // A favorite counts once 3% of the bowl is that ingredient, tender.
+  spec tender = bowl.batches.sum(batch => {
+    if batch.ingredient == favorite and batch.stage() == :tender { batch.amount } else { 0 }
+  })
+
+  claim result == (100 * tender >= 3 * weight_of(bowl))
+
+  percent_of(bowl, favorite, :tender) >= 3
+}
+
 // What only someone of these tastes would say of it.
 fn personal_remarks(guest: Guest, bowl: Stew) -> List<Remark> {
   // A guest only praises their own favorite, and only if the bowl really holds some.
@@ -100,6 +120,25 @@ fn personal_remarks(guest: Guest, bowl: Stew) -> List<Remark> {
     if result.has(:favorite(praised)) {
       praised == tastes(guest).favorite
         and bowl.batches.any(batch => batch.ingredient == praised and batch.amount > 0)
+    }
+  }
+
+  // Each remark is made when it's true of this guest and this bowl, and at no other time.
+  spec theirs = tastes(guest)
+  spec love = taste.level(bowl, theirs.loves)
+  spec hate = taste.level(bowl, theirs.hates)
+  claim every remark: Remark {
+    result.has(remark) == match remark {
+      :missed(flavor) => flavor == theirs.loves and love < 15
+      :liked(flavor) => flavor == theirs.loves and 15 <= love < 30
+      :loved(flavor) => flavor == theirs.loves and 30 <= love < overpowering(flavor)
+      :disliked(flavor) => flavor == theirs.hates and 15 <= hate < 30
+      :hated(flavor) => flavor == theirs.hates and hate >= 30
+      :favorite(ingredient) => ingredient == theirs.favorite and has_enough_of(bowl, ingredient)
+      :right_thickness => taste.thickness(bowl) == theirs.thickness
+      :too_thin => Int(taste.thickness(bowl)) + 2 <= Int(theirs.thickness)
+      :too_thick => Int(taste.thickness(bowl)) >= Int(theirs.thickness) + 2
+      else => false
     }
   }
 
@@ -122,7 +161,7 @@ fn personal_remarks(guest: Guest, bowl: Stew) -> List<Remark> {
     remarks.push(:disliked(wants.hates))
   }
 
-  if percent_of(bowl, wants.favorite, :tender) >= 3 { remarks.push(:favorite(wants.favorite)) }
+  if has_enough_of(bowl, wants.favorite) { remarks.push(:favorite(wants.favorite)) }
 
   // One step from their liking passes without a word.
   steps_too_thick = Int(taste.thickness(bowl)) - Int(wants.thickness)
@@ -148,6 +187,11 @@ fn verdict_for(score: Int) -> Verdict {
 pub fn judge(guest: Guest, bowl: Stew) -> Verdict uses nothing {
   // Nobody is content with raw or burnt food, however well the rest suits them.
   claim if is_undercooked(bowl) or is_burnt(bowl) { result is :disgusted | :unimpressed }
+
+  // Nor is anyone delighted if they can't taste what they love, or what they hate is strong.
+  claim if result == :delighted {
+    taste.level(bowl, tastes(guest).loves) >= 15 and taste.level(bowl, tastes(guest).hates) < 30
+  }
 
   score = remarks(guest, bowl).sum(remark => points(remark))
   verdict_for(if is_undercooked(bowl) or is_burnt(bowl) { min(score, -1) } else { score })
