@@ -1,3 +1,5 @@
+import random
+import ./plain_verdict
 import ./pot { Batch, bowl_size, gram }
 
 // A bowl with these grams of each ingredient at each stage, made up with water.
@@ -68,4 +70,69 @@ test "raw meat spoils a bowl that would have delighted" {
   bowl.water -= 20 * gram
   bowl.batches.push(Batch { ingredient: :mutton, day: 2, amount: 20 * gram })
   expect judge(:pip, bowl) == :unimpressed
+}
+
+fn expect_plain_verdict(guest: Guest, bowl: Stew) {
+  plain = plain_verdict.scored_remarks(guest, bowl)
+  expect remarks(guest, bowl).map(remark => (remark, points(remark))) == plain
+  expect judge(guest, bowl) == plain_verdict.verdict_of(plain)
+}
+
+// A gram at a time, this lands on both sides of every threshold.
+test "a bowl of any strength is judged as the plain version judges it" {
+  set_time_limit(120s)
+  (ingredient, stage, guest) = each(
+    (Ingredient.carrots, Stage.tender, Guest.pip),
+    (Ingredient.carrots, Stage.tender, Guest.marl),
+    (Ingredient.turnips, Stage.dissolved, Guest.anselm),
+    (Ingredient.turnips, Stage.raw, Guest.odile),
+    (Ingredient.potatoes, Stage.dissolved, Guest.hob),
+    (Ingredient.bacon, Stage.dissolved, Guest.wren),
+    (Ingredient.mutton, Stage.tender, Guest.brask),
+  )
+  for grams in 0..=200 {
+    expect_plain_verdict(guest, bowl_of([(ingredient, stage, grams)]))
+  }
+}
+
+// The amounts are near what's found in play, so that every verdict comes up.
+fn random_bowl(edit rng: random.Rng) -> Stew {
+  parts = rng.sample(Ingredient.all, rng.between(3, 9)).map(ingredient => {
+    stage: Stage = if rng.below(12) == 0 {
+      :raw
+    } else if rng.below(2) == 0 {
+      :tender
+    } else {
+      :dissolved
+    }
+
+    (ingredient, stage, rng.between(1, if ingredient is :thyme | :pepper | :salt { 3 } else { 40 }))
+  })
+
+  var bowl = bowl_of(parts)
+  for edit batch in bowl.batches {
+    batch.scorched = if rng.below(3) == 0 { rng.below(12) } else { 0 }
+  }
+
+  bowl
+}
+
+test "any bowl is judged as the plain version judges it" (seed: u64) {
+  var rng = random.new(seed)
+  bowl = random_bowl(edit rng)
+  for guest in Guest.all { expect_plain_verdict(guest, bowl) }
+}
+
+test "a fixed run of bowls meets every verdict, and agrees with the plain version" {
+  set_time_limit(120s)
+  var rng = random.new(1), seen = Set<Verdict>()
+  for _ in 0..150 {
+    bowl = random_bowl(edit rng)
+    for guest in Guest.all {
+      expect_plain_verdict(guest, bowl)
+      seen.add(judge(guest, bowl))
+    }
+  }
+
+  expect seen == Set.of(Verdict.all)
 }
