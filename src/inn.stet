@@ -85,7 +85,12 @@ pub fn Inn.set_heat(edit self, heat: Heat) {
   @heat = heat
 }
 
-pub fn Inn.expected(self) -> List<Guest> { road.travelers(@seed, @day, @renown) }
+pub fn Inn.expected(self) -> List<Guest> {
+  // Three parties come each day, and one more for each 20 points of renown.
+  claim result.size == 3 + @renown / 20
+
+  road.travelers(@seed, @day, @renown)
+}
 
 // What there is to tell at the close of a day. `left` is the pot at closing time, with an entry for
 // every batch that was there at dawn.
@@ -131,6 +136,8 @@ pub fn Inn.open(edit self) -> Evening {
       and service.are_served_from(was.pot.stew, was.heat, result.service.visits)
       and has_stewed(unfinished(result.left), @pot.stew, :embers, hours: 8, burning: 0)
   }
+
+  claim if succeeds { @renown == road.renown_after(was.renown, result.service) }
 
   // A keepsake comes at a guest's third delight, and at no other time.
   claim if succeeds {

@@ -41,8 +41,20 @@ fn price_at(lot: Lot, supply: Supply, percent: Int) -> Price {
   }
 }
 
+// Half an odd price is rounded down, and a drift of up to a fifth is rounded to the nearest penny.
+spec fn is_fairly_priced(offer: Offer) -> Bool {
+  usual = lot(offer.ingredient) else return false
+  offer.amount == usual.amount and match offer.supply {
+    :glut => offer.price == usual.usual_price / 2
+    :usual => 8 * usual.usual_price - 5 < 10 * offer.price <= 12 * usual.usual_price + 5
+    :scarce => offer.price == 2 * usual.usual_price
+  }
+}
+
 // Each day one thing is half its usual price, one is double, and the rest drift a little.
 pub fn offers(seed: u64, day: Size) -> List<Offer> {
+  claim every offer in result { is_fairly_priced(offer) }
+
   var rng = random.stream(seed, 2 * day)  // The road has the odd streams.
   var wares = Ingredient.all.filter_map(ingredient => (ingredient, try lot(ingredient)))
   rng.shuffle(edit wares)
@@ -61,5 +73,14 @@ pub fn offers(seed: u64, day: Size) -> List<Offer> {
 }
 
 pub fn offer(seed: u64, day: Size, ingredient: Ingredient) -> Offer? {
+  // What's charged is an offer from the board, and everything on the board can be asked for.
+  claim if result is some(found) {
+    found.ingredient == ingredient and offers(seed, day).has(found)
+  }
+
+  claim if result is none {
+    every posted in offers(seed, day) { posted.ingredient != ingredient }
+  }
+
   offers(seed, day).first_where(offer => offer.ingredient == ingredient)
 }

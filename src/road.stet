@@ -18,6 +18,8 @@ fn first_parties(seed: u64, day: Size, count: Size) -> List<Guest> {
 pub fn sure_to_come(seed: u64, day: Size) -> List<Guest> { first_parties(seed, day, sure_parties) }
 
 pub fn travelers(seed: u64, day: Size, renown: Renown) -> List<Guest> {
+  claim result.size == 3 + renown / 20
+
   first_parties(seed, day, sure_parties + renown / 20)
 }
 

@@ -1,4 +1,6 @@
-import ./pot { Pot }
+import ./pot { Batch, Pot, Stew, gram }
+import ./service { Visit }
+import ./verdict { Verdict }
 
 test "those announced a day ahead do come" (seed: u64, day: Size, renown: Renown) {
   coming = travelers(seed, day, renown)
@@ -15,4 +17,34 @@ test "a decent bowl builds a name, and an empty one costs it" {
   fed = service.run(edit stewing, :simmer, [:pip])
   expect renown_after(20, fed) > 20
   expect renown_after(20, Service { turned_away: [:pip] }) == 18
+}
+
+// Pip's verdict rises with the carrots and mutton in her bowl.
+fn pip_leaves(opinion: Verdict) -> Visit {
+  visits = List.filled_by(50, grams => {
+    batches: List<Batch> = [
+      Batch { ingredient: :carrots, day: 1, amount: 2 * grams * gram, cooked: 8 },
+      Batch { ingredient: :mutton, day: 1, amount: grams * gram, cooked: 22 },
+      Batch { ingredient: :salt, day: 1, amount: 2 * gram, cooked: 2 },
+    ]
+    Visit { guest: :pip, bowls: [Stew { water: (398 - 3 * grams) * gram, batches }] }
+  })
+
+  visits.first_where(visit => visit.verdict() == opinion) else panic("she has every verdict")
+}
+
+test "each verdict moves renown a tenth of the way to its own level" {
+  expect Verdict.all.map(opinion => renown_after(50, Service { visits: [pip_leaves(opinion)] }))
+    == [45, 48, 50, 53, 55]
+}
+
+test "the latest verdict counts for most" {
+  (worst, best) = (pip_leaves(:disgusted), pip_leaves(:delighted))
+  expect renown_after(80, Service { visits: [worst, best] }) == 75
+  expect renown_after(80, Service { visits: [best, worst] }) == 74
+}
+
+test "a party that's turned away counts as disgusted" (renown: Renown) {
+  expect renown_after(renown, Service { turned_away: [:hob, :fen] })
+    == renown_after(renown, Service { visits: [pip_leaves(:disgusted), pip_leaves(:disgusted)] })
 }
