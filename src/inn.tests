@@ -1,4 +1,5 @@
-import ./pot { kilogram }
+import random
+import ./pot { gram, kilogram }
 import ./taste
 
 test "a purchase is paid for, and goes into the pot raw" {
@@ -68,4 +69,55 @@ test "a day is sixteen hours at the chosen heat, and eight on embers" {
   inn.set_heat(heat)
   expect inn.open().left.batches.last()?.cooked == by_closing
   expect inn.pot.stew.batches.last()?.cooked == by_dawn
+}
+
+// A day and a night as NOTES.md gives them, written plainly. Returns the bowls that are served,
+// and the hour at which the stew first burns.
+fn plain_day(edit stewing: Pot, chosen: Heat, expected: [Guest]) -> (List<Stew>, Int?) {
+  var bowls = List<Stew>(), burning = List<Int>()
+  for hour in 6..30 {
+    for guest in expected.filter(each => each.hour == hour) {
+      for _ in 0..guest.bowls {
+        if stewing.stew.weight() >= 4400 * gram { bowls.push(stewing.ladle()) }
+      }
+    }
+
+    heat: Heat = if hour < 22 { chosen } else { :embers }
+    burns_from = if heat == :boil { 40 } else { 60 }
+    if heat != :embers and (stewing.stew.water == 0 or taste.body(stewing.stew) >= burns_from) {
+      stewing.scorch()
+      burning.push(hour)
+    }
+
+    stewing.cook_for_an_hour(heat)
+  }
+
+  stewing.forget_finished()
+  (bowls, burning.first())
+}
+
+// It's long, since a short game would miss whatever only goes wrong in an old inn.
+test "a careless hundred days go as the plain version says" (seed: u64) {
+  set_time_limit(120s)
+  var inn = Inn.new(seed), rng = random.new(seed)
+  for _ in 0..100 {
+    for ingredient in rng.sample(Ingredient.all, 2) {
+      inn.buy(ingredient, rng.between(1, 3)) catch _ {}
+    }
+
+    if rng.below(3) > 0 {
+      inn.add_water(rng.between(1, 16)) catch _ {}
+    }
+
+    inn.set_heat(if inn.purse < 12 { :embers } else { Heat.all[rng.below(3)] })
+
+    var plain = copy inn.pot
+    (bowls, caught_at) = plain_day(edit plain, inn.heat, inn.expected())
+    (day, renown) = (inn.day, inn.renown)
+    evening = inn.open()
+    expect evening.service.visits.flat_map(visit => visit.bowls) == bowls
+    expect evening.service.caught_at == caught_at
+    expect (evening.day, evening.renown_before) == (day, renown)
+    expect inn.pot == plain
+  }
 }
