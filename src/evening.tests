@@ -1,4 +1,4 @@
-import ./pot { gram, kilogram, liter }
+import ./pot { Pot, gram, kilogram, liter }
 import ./service { Service }
 
 test "the survivors are listed by ingredient and stage, with the oldest batch's day" {
@@ -47,4 +47,16 @@ test "a burnt pot, a hungry guest and a keepsake are all reported" {
   expect text.contains("9 pm: Fen the fiddler leaves hungry.")
   expect text.contains("leaves a very good feather")
   expect not text.contains(regulars.full_mantel)
+}
+
+test "a party that goes short is reported by its first bowl, and pays for what it had" {
+  var stewing = Pot.inherited()
+  bowls: List<Stew> = [Stew { water: 400 * gram, batches: [] }, stewing.ladle()]
+  expect visit_note(Visit { guest: :brask, bowls }, 1, 0) == """
+    5 pm: Sergeant Brask, with four recruits
+        "Did the stew only pass by this water? It's so thin I can see the bottom
+        of the bowl. I've been besieged, and ate better."
+        DISGUSTED: pays 2d for only 2 of 5 bowls.
+
+    """
 }

@@ -206,3 +206,52 @@ test "a player who has spent the wood money is told at once" {
   expect respond(edit inn, :open) == warning
   expect not respond(edit inn, :heat(:simmer)).contains("can't pay")
 }
+
+// The number in a word such as "12d." or "40d,".
+fn pence(word: Str) -> Int { word.cut('d').0.to_int() else panic("it's a price") }
+
+// The word that follows each `marker` in the text, whatever the line breaks.
+fn words_after(text: Str, marker: Str) -> List<Text> {
+  pieces = text.words().list().join(" ").split_text(marker).map(piece => "{piece.cut(' ').0}")
+  copy pieces[1..]
+}
+
+test "the price and the weight that are printed on the board are what a lot comes to" (seed: u64) {
+  var inn = play(:only_water, seed, days: each(0, 2))
+  board = respond(edit inn, :market).words().list().map(word => "{word}")
+  for ingredient in Ingredient.all.filter(each => each != :stock) {
+    at = board.find("{ingredient.label}") else panic("it's on the board")
+    weight = "{board[at + 1]} {board[at + 2]}"
+    price = pence(board[at + 3])
+
+    var buyer = copy inn
+    reply = respond(edit buyer, :buy(ingredient, 1))
+    if price > inn.purse {
+      expect reply == "That comes to {price}d, and you have {inn.purse}d.\n"
+    } else {
+      expect reply.starts_with(
+        "In goes {weight} of {ingredient.label}, for {price}d. You have {inn.purse - price}d"
+      )
+      expect buyer.purse == inn.purse - price
+    }
+  }
+}
+
+test "the money that's printed at closing time adds up to the purse" (seed: u64) {
+  var inn = Inn.new(seed)
+  for day in 0..12 {
+    (heat, wood) = [(Heat.embers, 0), (Heat.simmer, 5), (Heat.boil, 12)][day % 3]
+    inn.set_heat(heat)
+    if day % 6 == 5 { top_up(edit inn) }  // That's seldom enough for some to go short.
+    if inn.purse < wood { continue }
+
+    purse = inn.purse
+    reply = respond(edit inn, :open)
+    paid = words_after(reply, ": pays ").sum(word => pence(word))
+    expect inn.purse == purse + paid - wood
+    expect words_after(reply, "Takings: ") == ["{paid}d"]
+    expect words_after(reply, ", less ") == ["{wood}d"]
+    expect words_after(reply, "Purse: ") == ["{inn.purse}d."]
+    expect words_after(reply, "Renown: ") == ["{inn.renown}"]
+  }
+}

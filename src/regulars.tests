@@ -14,3 +14,18 @@ test "keepsakes stand on the mantel" {
   for _ in 0..3 { _ = book.sign(:pip, :delighted) }
   expect page(book).ends_with("On the mantel (1 of 12): a very good feather.\n")
 }
+
+test "serving one guest gives away nobody else's tastes" {
+  var book = GuestBook.new()
+  served = each(Guest.all)
+  _ = book.sign(served, :disgusted)
+  for guest in Guest.all {
+    wants = tastes(guest)
+    for line in [guest_row(book, guest), liking(book, guest)] {
+      expect line.contains(wants.loves.name)
+      for secret in [wants.hates.name, wants.thickness.name, wants.favorite.name] {
+        expect line.contains(secret) == (guest == served)
+      }
+    }
+  }
+}
