@@ -18,6 +18,12 @@ data Options {
 
 Options is cli.Cli { file as "FILE", seed as "--seed N" }
 
+// Only the player's commands change the inn, so what's proved of them holds for a whole game.
+claim never uses Inn.buy except [game.respond]
+claim never uses Inn.add_water except [game.respond]
+claim never uses Inn.set_heat except [game.respond]
+claim never uses Inn.open except [game.respond]
+
 fn show(text: Str) {
   for line in text.lines() { Console.print(line) }
 }

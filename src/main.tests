@@ -1,4 +1,6 @@
 // These tests run the real main on a simulated machine.
+import json
+import random
 import server/scenarios {
   CommandResult, becomes_true, check_all_or_nothing, read_file, run_command, start_command,
   write_file,
@@ -112,5 +114,47 @@ test "whatever fails, the saved inn is from before the day or after it" with sce
   with_game(() => {
     _ = run_command("inn --seed 7")
     check_all_or_nothing("inn", input: "open\n", reads: ["inn"])
+  })
+}
+
+const some_lines: List<Text> = [
+  "buy 2 turnips", "buy barley", "buy 3 mutton", "water 7", "heat embers", "heat simmer",
+  "heat boil", "taste", "guests", "pot", "market", "almanac", "help", "open", "open", "open",
+  "open", "open",
+]
+
+test "each line is carried out once, and what's saved is the inn that was played" (seed: u64)
+    with scenarios {
+  with_game(() => {
+    var rng = random.new(seed), inn = Inn.new(seed), typed = "", printed = ""
+    while inn.day <= 30 {
+      line = some_lines[rng.below(some_lines.size)]
+      typed += "{line}\n"
+      printed += game.respond(edit inn, command.parse(line) else panic("the line isn't blank"))
+    }
+
+    run = run_command("inn --seed {seed}", input: typed)
+    expect run.exit_code == 0
+    expect run.stdout == "{game.welcome}{morning.page(Inn.new(seed))}\n{game.hint}{printed}"
+    expect json.decode_saved<Inn>(read_file("inn") else panic("it was saved")) == inn
+  })
+}
+
+test "a saved game keeps its own seed" with scenarios {
+  with_game(() => {
+    _ = run_command("inn --seed 7")
+    expect run_command("inn --seed 8", input: "open\n").stdout.ends_with(replies("open\n"))
+  })
+}
+
+test "a move that can't be saved isn't shown" with scenarios {
+  with_game(() => {
+    player = start_command("inn --seed 7")
+    expect becomes_true(1s, () => player.stdout().ends_with(game.hint))
+    write_file("inn", "my shopping list")
+    player.type_text("open\n")
+    expect player.wait_for_exit(5s) == 1
+    expect player.stdout().ends_with(game.hint)
+    expect read_file("inn") == "my shopping list"
   })
 }
