@@ -113,7 +113,9 @@ test "of two players at one inn, the second to move is told, and overwrites noth
 test "whatever fails, the saved inn is from before the day or after it" with scenarios {
   with_game(() => {
     _ = run_command("inn --seed 7")
-    check_all_or_nothing("inn", input: "open\n", reads: ["inn"])
+
+    // This compares the file itself. A command in `reads` would get the input too, and play a day.
+    check_all_or_nothing("inn", input: "open\n")
   })
 }
 
