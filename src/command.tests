@@ -22,3 +22,17 @@ test "a line that isn't quite clear is refused, since nothing can be undone" {
 }
 
 expect parse("pick out the turnips") fails :picking_out
+
+test "any amount of anything is read as it was typed" (ingredient: Ingredient, count: Count) {
+  expect parse("buy {count} {ingredient.name}") == :buy(ingredient, count)
+  expect parse("buy {ingredient.name} {count}") == :buy(ingredient, count)
+  expect parse("water {count}") == :water(count)
+}
+
+test "each word is read as its own command" {
+  expect Heat.all.all(heat => parse("heat {heat.name}") == :heat(heat))
+  expect [
+    "open", "taste", "almanac", "guests", "market", "pot", "help", "?", "quit", "exit",
+  ].filter_map(word => parse(word))
+    == [:open, :taste, :almanac, :guests, :market, :pot, :help, :help, :quit, :quit]
+}

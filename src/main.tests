@@ -83,6 +83,11 @@ test "a file that isn't a playable inn is refused, and left alone" with scenario
       good.replace(`"purse":40`, `"purse":72057594037927936`),
       good.replace(`"scorched":0`, `"scorched":72057594037927936`),
       good.replace(`"day":0`, `"day":2`),
+      good.replace(`"day":1`, `"day":0`),
+      good
+        .replace(`"water":19000000`, `"water":0`)
+        .replace(`"amount":4000000`, `"amount":0`)
+        .replace(`"amount":900000`, `"amount":0`),
     )
     write_file("inn", bad)
     expect run_command("inn", input: "open\n")
@@ -139,6 +144,16 @@ test "each line is carried out once, and what's saved is the inn that was played
     expect run.exit_code == 0
     expect run.stdout == "{game.welcome}{morning.page(Inn.new(seed))}\n{game.hint}{printed}"
     expect json.decode_saved<Inn>(read_file("inn") else panic("it was saved")) == inn
+  })
+}
+
+test "every kind of move is saved, even if it's the last" with scenarios {
+  with_game(() => {
+    line = each("buy salt", "water 1", "heat boil", "open")
+    var inn = Inn.new(7)
+    _ = game.respond(edit inn, command.parse(line) else panic("the line isn't blank"))
+    _ = run_command("inn --seed 7", input: line)
+    expect read_file("inn") == json.encode(inn)
   })
 }
 

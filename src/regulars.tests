@@ -29,3 +29,23 @@ test "serving one guest gives away nobody else's tastes" {
     }
   }
 }
+
+// A saved game doesn't hold them, so a change here would change the guests in a game in progress.
+test "the guests' tastes last" {
+  var book = GuestBook.new()
+  for guest in Guest.all { _ = book.sign(guest, :content) }
+  expect Guest.all.map(guest => "{guest.name}: {liking(book, guest)}") == [
+    "wren: fiery, brothy, bacon; not earthy",
+    "anselm: earthy, brothy, turnips; not fiery",
+    "hob: savory, thick, potatoes; not sour",
+    "tansy: herby, brothy, mushrooms; not fiery",
+    "odile: herby, hearty, mutton; not earthy",
+    "pip: sweet, hearty, carrots; not herby",
+    "marl: sour, hearty, eel; not sweet",
+    "brask: savory, thick, beans; not herby",
+    "yusra: fiery, hearty, onions; not sour",
+    "gudrun: earthy, thick, barley; not sweet",
+    "quill: sour, brothy, cabbage; not fiery",
+    "fen: sweet, hearty, apples; not earthy",
+  ]
+}

@@ -1,3 +1,5 @@
+import ./pot { Pot }
+
 test "the forecast warns of raw food, burning and running out" {
   var inn = Inn.new(7)
   expect page(inn).ends_with("overpowering)\n")
@@ -20,4 +22,22 @@ test "tomorrow's column is what the player finds tomorrow" (seed: u64) {
   foretold = copy forecast.trim_chars(ascii_set(" *")).cut_last(' ').1
   _ = inn.open()
   expect foretold == "{taste.level(inn.pot.stew, :herby)}"
+}
+
+test "the forecast warns if a party will go short, though nobody is turned away" {
+  var stewing = Pot.inherited()
+  while stewing.bowls_left() > 4 { _ = stewing.ladle() }
+  trial = service.run(edit stewing, :embers, [:brask])
+  expect trial.turned_away.is_empty()
+  expect warnings(trial) == ["There won't be enough to go round."]
+}
+
+test "the middle columns are the bowls that the first and last guests get" (seed: u64) {
+  var inn = Inn.new(seed)
+  inn.buy(:turnips, 6)
+  row = page(inn).lines().first_where(line => line.starts_with("  earthy")) else panic("a row")
+  foretold = row.words().filter_map(word => word.to_int())
+  visits = inn.open().service.visits
+  expect foretold[1..3]
+    == [visits[0], visits[visits.size - 1]].map(visit => taste.level(visit.bowls[0], :earthy))
 }
