@@ -28,9 +28,13 @@
   verdict. Even the worst stew earns something.
 - A bowl counts as raw once a twentieth of it is. A favorite counts once 3% of the bowl is that
   ingredient, tender.
+- A guest notices what they love or hate from a level of 15, and finds it strong from 30. They mind
+  a bowl that's two steps thicker or thinner than they like.
 - Renown follows recent verdicts, and a party that's turned away counts as disgusted. Three parties
-  come each day, and one more for each 20 points.
-- Each day one ware is half price and one is double. On the first day, the cheap one is turnips.
+  come each day, and one more for each 20 points. Rounding keeps it from 5 to 96, so at most seven
+  come.
+- Each day one ware is half price, rounded down, and one is double. The rest drift by up to a fifth.
+  On the first day, the cheap one is turnips.
 - The guest book shows only what a guest loves until they've been served.
 - A file that isn't a playable inn is refused and left alone. If two runs share a file, the one that
   finds it changed stops without saving. Both exit with 1. `--seed` is ignored for a saved game.

@@ -24,26 +24,62 @@ what, and `pot` and `market` list their contents. There are also `help` and `qui
 
 ## What's proved
 
-These hold for every call that returns. Arithmetic is checked for overflow at run time.
+These hold for every call that returns, on any day of any game. They're about the state of the game,
+and stop short of the text that describes it.
 
-- A bowl weighs exactly 400 g, and holds exactly what left the pot. It takes the same share of the
-  water and of every purchase, to within a milligram.
-- An hour on the fire removes only water, and takes nothing back to an earlier stage.
-- Nothing can be picked back out. Buying, watering and setting the heat remove nothing, and of each
-  ingredient, whatever is gone by the next morning went out in a guest's bowl.
-- The pot always holds from 4 to 40 liters. A saved pot is checked for that as it's read.
+**The pot**
+- It always holds from 4 to 40 liters.
+- Every bowl that a guest gets weighs exactly 400 g. It has the same share of the water and of every
+  purchase, to within a milligram, of the pot as it stood when they came.
+- Nothing can be picked back out. Buying, watering and setting the heat remove nothing. From opening
+  to the next morning nothing is added, and whatever is gone went out in a guest's bowl or was steam.
+- Steam is only water, and is the heat's own amount for each hour, unless the pot is dry or down to
+  4 liters.
+- Everything cooks for 16 hours at the chosen heat and 8 on embers, and never goes back a stage. The
+  times for each ingredient, and the pace and steam of each heat, come from tables that are only
+  tested.
+- An hour at a boil burns a thick stew, and at a simmer or a boil a stodgy or dry one. Nothing else
+  does, and no burn is ever lost. How many of a day's hours burn, and so how much of that day's
+  burning is in a bowl, is only tested.
+
+**Money**
 - A purchase costs the market's price for the day, and is refused only if it isn't for sale, won't
   fit or costs more than you have. A refusal changes nothing.
-- A day adds the takings to the purse, less the firewood, and you can always open on embers. Adding
-  up the takings is only tested.
-- A bowl that counts as raw or burnt leaves nobody content. What counts as such is only tested.
-- A keepsake comes only from a delighted guest, and only once.
+- A cheap ware is half its usual price, a scarce one is double, and the rest are within a fifth, all
+  to the penny. That every ware is on sale each day, with one cheap and one scarce, is only tested.
+- A day adds 1d, 2d, 3d, 4d or 6d to the purse for each bowl, by the verdict on the party's first,
+  and takes 0d, 5d or 12d for wood. You can always open on embers, and are never in debt.
 
-The compiler also checks that a verdict can depend only on the guest and the bowl, and tastes are
-constants.
+**Guests**
+- Three parties come, and one more for each 20 points of renown. Each is served or turned away, and
+  none goes short while the pot can spare a bowl.
+- A bowl is raw once a twentieth of it is, and a favorite counts once 3% of it is that, tender.
+- A guest notices what they love or hate from a level of 15, finds it strong from 30, and minds a
+  bowl that's two steps too thick or thin. Working out levels and thickness is only tested.
+- A raw or burnt bowl leaves nobody content, and nobody is delighted unless they notice what they
+  love and what they hate isn't strong. What counts as burnt, and the rest of the scoring, is only
+  tested.
+- A keepsake comes at a guest's third delight, and at no other time.
+
+**Commands**
+- Looking at something changes nothing, and a move does what was asked and no more. The heat stays
+  as it was set.
+
+The compiler also checks that a verdict can depend only on the guest and the bowl, that tastes are
+constants, and that the program buys, waters, sets the heat and opens only in answer to a command.
+
+## What's checked at run time
+
+Arithmetic is checked for overflow. A saved game is checked as it's read, for a pot of 4 to 40 liters
+and for days and sums that could come up in play.
 
 ## What's only tested
 
-The cooking times, the flavors and thickness, burning, how a bowl is scored, prices, renown, reading
-commands and all of the printed text. Saving is tested against crashes, damaged files and two players
-at once. Simple robot innkeepers show that care pays, and that every guest can be won.
+- Flavors, thickness and scoring are compared with a plain version, and so are the bowls and burns of
+  hundred-day games.
+- How verdicts move renown, which travelers come, and reading commands.
+- All of the printed text, including that the prices on the board are the ones charged, that the
+  printed payments add up to the purse, and that the forecast comes true.
+- That the program carries out each line once, and saves each move before showing it. Saving is
+  tested against crashes, damaged files and two players at once.
+- Simple robot innkeepers show that care pays, and that every guest can be won.

@@ -13,6 +13,9 @@ pub const dregs = 4 * liter
 
 pub const bowl_size = 400 * gram
 
+// The claims below use these names, and README.md promises these sizes.
+claim bowl_size == 400_000 and dregs == 4_000_000 and capacity == 40_000_000
+
 pub type Amount = Int where 0 <= it <= capacity
 
 // `pace` is how many hours over embers one hour is worth, and `steam` is the water lost in an hour.
@@ -74,7 +77,12 @@ pub fn Pot.inherited() -> Pot {
   Pot { stew: Stew { water: 19 * liter, batches } }
 }
 
-pub fn Pot.room(self) -> Amount { capacity - @stew.weight() }
+pub fn Pot.room(self) -> Amount {
+  // The claims on what won't fit rely on this.
+  claim weight_of(@stew) + result == capacity
+
+  capacity - @stew.weight()
+}
 
 pub fn Pot.add(edit self, ingredient: Ingredient, amount: Amount, day: Size) {
   require amount <= @room()

@@ -187,8 +187,11 @@ pub fn run(edit pot: Pot, heat: Heat, expected: [Guest]) -> Service {
   // That goes for each batch and, but for the steam, for the water too.
   claim has_served(old pot.stew, pot.stew, heat, hours: 16, result.visits)
   claim shows_burn(old pot.stew, pot.stew, result.caught_at is not none)
+
+  // Each bowl is a share of the pot as it stood at that hour.
   claim are_served_from(old pot.stew, heat, result.visits)
 
+  // Everyone who comes is fed, for as long as the pot can spare a bowl.
   claim saw_everyone(result, expected)
   claim fed_all_it_could(result, pot.stew)
 
