@@ -46,3 +46,10 @@ test "an unhappy guest says why, and so does a happy one" (
 
   expect comment(guest, bowl, 1, 0).ends_with(parting(guest, verdict.judge(guest, bowl)))
 }
+
+test "a guest blames the day that put most in, even if it was bought a lot at a time" {
+  mondays = Batch { ingredient: :turnips, day: 1, amount: 20 * gram, cooked: 48 }
+  todays = Batch { ingredient: :turnips, day: 2, amount: 12 * gram, cooked: 8 }
+  bowl = Stew { water: 320 * gram, batches: [mondays] + List.filled(5, todays) }
+  expect source(bowl, :earthy, 2) == "this morning's turnips"
+}
