@@ -1,3 +1,4 @@
+import random
 import ./pantry { Ingredient }
 import ./pot { gram }
 
@@ -52,4 +53,50 @@ test "a guest blames the day that put most in, even if it was bought a lot at a 
   todays = Batch { ingredient: :turnips, day: 2, amount: 12 * gram, cooked: 8 }
   bowl = Stew { water: 320 * gram, batches: [mondays] + List.filled(5, todays) }
   expect source(bowl, :earthy, 2) == "this morning's turnips"
+}
+
+// Purchases of a few ingredients over four days, so that many share an ingredient and a day.
+fn random_bowl(edit rng: random.Rng) -> Stew {
+  wares = rng.sample(Ingredient.all, rng.between(1, 5))
+  batches = List.filled_by(rng.between(1, 16), _ => {
+    ingredient = wares[rng.below(wares.size)]
+    cooked = [0, ingredient.tender_at, ingredient.dissolved_at][rng.below(3)]
+    amount = rng.between(1, 20 * gram)
+    Batch { ingredient, day: rng.between(1, 4), amount, cooked, scorched: rng.below(2) * 20 }
+  })
+
+  Stew { water: 400 * gram - batches.sum(batch => batch.amount), batches }
+}
+
+fn given(bowl: Stew, flavor: Flavor, is_counted: fn(Batch) -> Bool) -> Int {
+  bowl.batches
+    .filter(batch => is_counted(batch))
+    .sum(batch => batch.amount * taste.character(batch.ingredient, batch.stage()).strength(flavor))
+}
+
+test "a flavor is put down to the ingredient, and then the day, that gave most" (seed: u64) {
+  var rng = random.new(seed)
+  bowl = random_bowl(edit rng)
+  for flavor in Flavor.all.filter(each => given(bowl, each, _ => true) > 0) {
+    named = taste.main_source(bowl, flavor) else panic("something gave it")
+    for other in bowl.batches {
+      expect given(bowl, flavor, batch => batch.ingredient == named.ingredient)
+        >= given(bowl, flavor, batch => batch.ingredient == other.ingredient)
+      expect given(bowl, flavor, b => b.ingredient == named.ingredient and b.day == named.day)
+        >= given(bowl, flavor, b => b.ingredient == named.ingredient and b.day == other.day)
+    }
+  }
+}
+
+test "a guest can't tell whether something was bought at once or in two lots" (seed: u64) {
+  var rng = random.new(seed)
+  bowl = random_bowl(edit rng)
+  in_lots = bowl.batches.flat_map(batch => {
+    part = rng.between(0, batch.amount)
+    [Batch { ..batch, amount: part }, Batch { ..batch, amount: batch.amount - part }]
+  })
+
+  for guest in Guest.all {
+    expect comment(guest, Stew { ..bowl, batches: in_lots }, 4, 0) == comment(guest, bowl, 4, 0)
+  }
 }
