@@ -25,7 +25,7 @@ pub table Heat | pace: Size | steam: Amount {
   boil         | 4          | 500 * gram
 }
 
-// What's left of one thing that went in on one day. Gran's went in on day 0.
+// What's left of one purchase. Gran's went in on day 0.
 pub data Batch {
   ingredient: Ingredient,
   day: Size,

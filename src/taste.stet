@@ -97,15 +97,18 @@ pub fn level(stew: Stew, flavor: Flavor) -> Int {
   stew.batches.sum(batch => contribution(batch, flavor)) / stew.weight()
 }
 
-// The ingredient that gives the most of this flavor, as its batch that gives the most.
+// A batch of the ingredient that gives the most of this flavor, from the day that gives the most of
+// that. One day's may be several batches.
 pub fn main_source(stew: Stew, flavor: Flavor) -> Batch? {
-  given_by = Ingredient.all.map(ingredient => stew.batches.sum(batch => {
-    if batch.ingredient == ingredient { contribution(batch, flavor) } else { 0 }
-  }))
+  var by_ingredient = Map<Ingredient, Int>(), by_day = Map<(Ingredient, Size), Int>()
+  for batch in stew.batches {
+    by_ingredient.get_or_insert(batch.ingredient, 0) += contribution(batch, flavor)
+    by_day.get_or_insert((batch.ingredient, batch.day), 0) += contribution(batch, flavor)
+  }
 
   stew.batches
     .filter(batch => contribution(batch, flavor) > 0)
-    .max_by(batch => (given_by[Int(batch.ingredient)], contribution(batch, flavor)))
+    .max_by(batch => (by_ingredient[batch.ingredient], by_day[(batch.ingredient, batch.day)]))
 }
 
 // How burnt the stew tastes, on the same scale as a flavor.
