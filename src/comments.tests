@@ -100,3 +100,19 @@ test "a guest can't tell whether something was bought at once or in two lots" (s
     expect comment(guest, Stew { ..bowl, batches: in_lots }, 4, 0) == comment(guest, bowl, 4, 0)
   }
 }
+
+test "a guest who has just praised the tender carrots doesn't say that there were no pieces" {
+  bowl = Stew {
+    water: 312 * gram,
+    batches: [
+      Batch { ingredient: :carrots, day: 1, amount: 16 * gram, cooked: 8 },
+      Batch { ingredient: :carrots, day: 0, amount: 60 * gram, cooked: 130 },
+      Batch { ingredient: :barley, day: 0, amount: 10 * gram, cooked: 170 },
+      Batch { ingredient: :salt, day: 1, amount: 2 * gram, cooked: 2 },
+    ],
+  }
+
+  expect spoken_remarks(:pip, bowl) == [:loved(:sweet), :favorite(:carrots), :nothing_to_chew]
+  said = comment(:pip, bowl, 2, turn: each(0, 1))
+  expect not said.contains("nothing in it") and not said.contains("no pieces")
+}
