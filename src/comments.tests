@@ -116,3 +116,35 @@ test "a guest who has just praised the tender carrots doesn't say that there wer
   said = comment(:pip, bowl, 2, turn: each(0, 1))
   expect not said.contains("nothing in it") and not said.contains("no pieces")
 }
+
+fn denies_outright(speech: Str) -> Bool {
+  words = speech.lower_ascii().split_in(ascii_set(" .,!?")).map(word => "{word}")
+  words.any(word => word == "no" or word == "none" or word == "nothing" or word == "anything")
+}
+
+// For a remark that something is lacking or drowned out, whether the bowl really has none of it.
+fn has_none(bowl: Stew, remark: Remark) -> Bool? {
+  tasted = Flavor.all.filter(flavor => taste.level(bowl, flavor) >= verdict.noticeable)
+  match remark {
+    :nothing_to_chew => bowl.batches.all(batch => batch.stage() == :dissolved)
+    :needs_salt => taste.level(bowl, :salty) == 0
+    :missed(flavor) => taste.level(bowl, flavor) == 0
+    :bland => tasted.is_empty() and not verdict.is_burnt(bowl)
+    :too_much(flavor) => tasted == [flavor] and not verdict.is_burnt(bowl)
+    else => none
+  }
+}
+
+test "a guest only says that there's none of something if there's none" {
+  var rng = random.new(1), untrue = Set<Text>()
+  for _ in 0..200 {
+    bowl = random_bowl(edit rng)
+    for remark in verdict.remarks(Guest.all[rng.below(Guest.all.size)], bowl) {
+      if has_none(bowl, remark) == false {
+        untrue.extend(phrasings(remark, bowl, 4).filter(way => denies_outright(way)))
+      }
+    }
+  }
+
+  expect untrue.keys() == []
+}
