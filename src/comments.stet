@@ -67,14 +67,17 @@ fn phrasings(remark: Remark, bowl: Stew, today: Size) -> List<Text> {
       "Ugh, so {flavor.name}! There's no getting away from {source(bowl, flavor, today)}.",
     ]
     :too_much(flavor) => [
-      "It's so {flavor.name} that I can taste nothing but {source(bowl, flavor, today)}.",
+      "It's so {flavor.name} that I can hardly get past {source(bowl, flavor, today)}.",
       "Far too {flavor.name}! What possessed you, with {source(bowl, flavor, today)}?",
     ]
     :too_thin => ["It's so thin I can see the bottom of the bowl.", "I wanted a meal, not a drink."]
     :too_thick => ["It's so thick that my spoon stands up.", "You could point a wall with this."]
-    :nothing_to_chew => ["There's nothing in it to chew.", "I fished about, and found no pieces."]
+    :nothing_to_chew => [
+      "It could do with more tender pieces to chew.",
+      "I fished about for tender pieces, and came up short.",
+    ]
     :needs_salt => ["It wants salt.", "Has the salt cart not been by?"]
-    :bland => ["It hardly tastes of anything.", "Did the stew only pass by this water?"]
+    :bland => ["It wants a good deal more flavor.", "Did the stew only pass by this water?"]
     :bitter => [
       "There's a bitter edge from {source(bowl, :bitter, today)}.",
       "Something's turned bitter. I'd say {source(bowl, :bitter, today)}.",
