@@ -1,5 +1,6 @@
-import ./pot { Pot, gram, kilogram, liter }
+import ./pot { Heat, Pot, gram, kilogram, liter }
 import ./service { Service }
+import ./taste
 
 test "the survivors are listed by ingredient and stage, with the oldest batch's day" {
   stew = Stew {
@@ -59,4 +60,20 @@ test "a party that goes short is reported by its first bowl, and pays for what i
         DISGUSTED: pays 2d for only 2 of 5 bowls.
 
     """
+}
+
+test "a thin stew that burns because it's dry isn't called too thick" {
+  var inn = Inn.new(7)
+  for heat in [Heat.simmer, :boil, :boil] {
+    inn.set_heat(heat)
+    _ = inn.open()
+  }
+
+  inn.buy(:turnips, 14)
+  inn.set_heat(:simmer)
+  expect taste.thickness(inn.pot.stew) == :brothy
+
+  text = page(inn.open(), inn)
+  expect text.contains("At 6 am you smell burning.")
+  expect not text.contains("too thick")
 }
