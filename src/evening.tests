@@ -1,3 +1,4 @@
+import random
 import ./pot { Heat, Pot, gram, kilogram, liter }
 import ./service { Service }
 import ./taste
@@ -76,4 +77,30 @@ test "a thin stew that burns because it's dry isn't called too thick" {
   text = page(inn.open(), inn)
   expect text.contains("At 6 am you smell burning.")
   expect not text.contains("too thick")
+}
+
+// Only a burn at dawn is looked at, since that's the stew that the player has just tasted.
+test "whatever reason is given for a burn is true of the stew" {
+  var rng = random.new(1), seen = Set<(Bool, Bool)>()
+  for seed in 0..60 {
+    var inn = Inn.new(u64(seed))
+    for _ in 0..rng.between(2, 4) {
+      inn.set_heat(if inn.purse < 24 { :embers } else { Heat.all[rng.between(1, 2)] })
+      _ = inn.open()
+    }
+
+    inn.buy(:turnips, rng.between(1, 16)) catch _ {}
+    inn.set_heat(if inn.purse < 12 { :embers } else { Heat.all[rng.between(1, 2)] })
+
+    is_dry = inn.pot.stew.water == 0
+    is_too_thick = taste.body(inn.pot.stew) >= if inn.heat == :boil { 40 } else { 60 }
+    text = page(inn.open(), inn).words().list().join(" ")
+    after = text.cut_text("At 6 am you smell burning.").1 else continue
+    reason = after.cut('.').0
+    expect is_too_thick or not reason.contains("thick")
+    expect is_dry or not reason.contains("dry")
+    seen.add((is_dry, is_too_thick))
+  }
+
+  expect seen == Set.of([(true, false), (false, true), (true, true)])
 }
