@@ -56,8 +56,8 @@ pub fn page(evening: Evening, inn: Inn) -> Text {
   var text = words.heading("{words.weekday(evening.day)}'s guests")
   if evening.service.caught_at is some(hour) {
     text += paragraph(
-      "At {words.clock(hour)} you smell burning. The stew is too thick for this fire, and has "
-        + "caught on the bottom."
+      "At {words.clock(hour)} you smell burning. The stew has too little water for this fire, and "
+        + "has caught on the bottom."
     ) + "\n"
   }
 
