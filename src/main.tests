@@ -175,3 +175,14 @@ test "a move that can't be saved isn't shown" with scenarios {
     expect read_file("inn") == "my shopping list"
   })
 }
+
+test "a saved game that has lost its purse is refused, and not given a new one" with scenarios {
+  with_game(() => {
+    _ = run_command("inn --seed 7", input: "buy 3 turnips\n")
+    bad = (read_file("inn") else panic("it was saved")).replace(`"purse":37,`, "")
+    write_file("inn", bad)
+    expect run_command("inn")
+      == CommandResult { exit_code: 1, stderr: "pot: {save.Problem.damaged.message}\n" }
+    expect read_file("inn") == bad
+  })
+}
