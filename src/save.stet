@@ -17,9 +17,15 @@ fn could_be_played(inn: Inn) -> Bool {
     and inn.pot.stew.batches.all(batch => batch.day <= inn.day and batch.scorched < beyond_any_game)
 }
 
+// Decoding fills in a missing field with a new game's value, but every field is always saved. One
+// that's added to a saved type will need an exception here, since older files won't have it.
+fn is_complete(saved: [u8], inn: Inn) -> Bool {
+  json.equals(saved.strip_prefix("\u{feff}") else saved, json.encode(inn))
+}
+
 fn decode(saved: [u8]) -> Inn {
   inn = json.decode_saved<Inn>(saved) catch _ { fail Problem.damaged }
-  if not could_be_played(inn) { fail Problem.damaged }
+  if not is_complete(saved, inn) or not could_be_played(inn) { fail Problem.damaged }
   inn
 }
 
