@@ -6,8 +6,10 @@ import io
 import system
 import ./command
 import ./game
+import ./hearth
 import ./inn { Inn }
 import ./morning
+import ./pot { Pot }
 import ./save { Slot }
 
 // Keep a roadside inn with one everlasting stew.
@@ -23,6 +25,13 @@ claim never uses Inn.buy except [game.respond]
 claim never uses Inn.add_water except [game.respond]
 claim never uses Inn.set_heat except [game.respond]
 claim never uses Inn.open except [game.respond]
+
+// The program makes up no commands of its own.
+claim before game.respond(_, order) { last command.parse returned parsed and parsed == order }
+
+// Every hour of cooking is one that may burn the stew, and nothing else burns it.
+claim never uses Pot.cook_for_an_hour except [hearth.burn_for_an_hour]
+claim never uses Pot.scorch except [hearth.burn_for_an_hour]
 
 fn show(text: Str) {
   for line in text.lines() { Console.print(line) }

@@ -187,6 +187,7 @@ pub fn run(edit pot: Pot, heat: Heat, expected: [Guest]) -> Service {
   // That goes for each batch and, but for the steam, for the water too.
   claim has_served(old pot.stew, pot.stew, heat, hours: 16, result.visits)
   claim shows_burn(old pot.stew, pot.stew, result.caught_at is not none)
+  claim if heat == :embers { result.caught_at is none }
 
   // Each bowl is a share of the pot as it stood at that hour.
   claim are_served_from(old pot.stew, heat, result.visits)
