@@ -54,19 +54,38 @@ spec fn is_fairly_priced(offer: Offer) -> Bool {
 // Each day one thing is half its usual price, one is double, and the rest drift a little.
 pub fn offers(seed: u64, day: Size) -> List<Offer> {
   claim every offer in result { is_fairly_priced(offer) }
+  claim every ware: Ingredient {
+    ware == :stock or result.any(offer => offer.ingredient == ware)
+  }
+
+  claim result.count(offer => offer.supply == :glut) == 1
+  claim result.count(offer => offer.supply == :scarce) == 1
 
   var rng = random.stream(seed, 2 * day)  // The road has the odd streams.
   var wares = Ingredient.all.filter_map(ingredient => (ingredient, try lot(ingredient)))
+  prove every each: Ingredient { each == :stock or wares.any(ware => ware.0 == each) }
+  prove wares.size >= 2
   rng.shuffle(edit wares)
 
   // Every inn's story begins with cheap turnips.
   if day == 1 { wares.sort_by(ware => ware.0 != :turnips) }
 
+  prove every each: Ingredient { each == :stock or wares.any(ware => ware.0 == each) }
+  prove every ware in wares { lot(ware.0) == ware.1 }
   var offered = List<Offer>()
   for at, (ingredient, lot) in wares {
+    invariant every offer in offered { is_fairly_priced(offer) }
+    invariant offered.size == at and every i in 0..at { offered[i].ingredient == wares[i].0 }
+    invariant offered.count(offer => offer.supply == :glut) == min(at, 1)
+    invariant offered.count(offer => offer.supply == :scarce) == if at > 1 { 1 } else { 0 }
+
     supply: Supply = if at == 0 { :glut } else if at == 1 { :scarce } else { :usual }
     price = price_at(lot, supply, rng.between(80, 120))
     offered.push(Offer { ingredient, amount: lot.amount, price, supply })
+  }
+
+  prove every each: Ingredient {
+    each == :stock or offered.any(offer => offer.ingredient == each)
   }
 
   offered.sorted_by(offer => Int(offer.ingredient))

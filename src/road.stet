@@ -26,6 +26,14 @@ pub fn travelers(seed: u64, day: Size, renown: Renown) -> List<Guest> {
 // Each party's word moves the inn's name a tenth of the way to what they thought of it. Those who
 // were turned away speak as badly as the disgusted.
 pub fn renown_after(renown: Renown, service: Service) -> Renown {
+  // Delighting everyone never harms an inn's name, and disgusting everyone never helps it.
+  claim if service.turned_away.is_empty()
+      and service.visits.all(visit => visit.verdict() == :delighted) {
+    result >= renown
+  }
+
+  claim if service.visits.all(visit => visit.verdict() == :disgusted) { result <= renown }
+
   opinions =
     service.visits.map(visit => 25 * Int(visit.verdict())) + service.turned_away.map(_ => 0)
   var now = renown

@@ -176,6 +176,25 @@ pub fn remarks(guest: Guest, bowl: Stew) -> List<Remark> {
   personal_remarks(guest, bowl) + common_remarks(bowl)
 }
 
+// A guest's own tastes count: a sound bowl delights them if it's just what they want.
+pub proof fn a_perfect_bowl_delights(guest: Guest, bowl: Stew) {
+  spec theirs = tastes(guest)
+
+  require not is_undercooked(bowl) and not is_burnt(bowl)
+  require common_remarks(bowl).sum(remark => points(remark)) >= 0
+  require 30 <= taste.level(bowl, theirs.loves) < overpowering(theirs.loves)
+  require taste.level(bowl, theirs.hates) < 15
+  require has_enough_of(bowl, theirs.favorite) and taste.thickness(bowl) == theirs.thickness
+
+  claim judge(guest, bowl) == :delighted
+
+  prove personal_remarks(guest, bowl)
+    == [:loved(theirs.loves), :favorite(theirs.favorite), :right_thickness]
+  prove personal_remarks(guest, bowl).sum(remark => points(remark)) == 6
+  prove remarks(guest, bowl) == personal_remarks(guest, bowl) + common_remarks(bowl)
+  prove remarks(guest, bowl).sum(remark => points(remark)) >= 6
+}
+
 fn verdict_for(score: Int) -> Verdict {
   if score <= -4 { return :disgusted }
   if score <= -1 { return :unimpressed }
