@@ -4,6 +4,16 @@
 - SPEC.md doesn't say whether a game is kept between runs. It is if the player names a file, and
   otherwise the program touches no file.
 - SPEC.md gives no way to win or lose. The game never ends, and an inn can't go under.
+- Should an eighth party be able to come? It would take 100 renown, and rounding keeps renown from 5
+  to 96. Rounding also stops it up to 5 points short of what guests think, so an inn that always
+  pleases settles at 71 from below, with six parties, and at 80 from above, with seven. Rounding
+  toward each verdict would cure both, and would change the game's balance.
+- Should the oldest traces ever leave the pot? The ladle rounds the oldest shares down, so up to
+  100 mg stays for good. That keeps a trace of Gran's stock, as the ending says, but it can also keep
+  a speck of some old purchase, which the list then shows as the oldest. Rounding evenly would in
+  time serve both.
+- Should `buy 2 cabbages` and `add water` be understood? A ware is named by three or more of its
+  first letters, and `add` means `buy`, so both get "Nobody here has heard of that".
 
 ## Rules that must always hold
 1. A bowl takes the same share of everything in my pot, give or take rounding, and what's in the
@@ -30,11 +40,13 @@
   ingredient, tender.
 - A guest notices what they love or hate from a level of 15, and finds it strong from 30. They mind
   a bowl that's two steps thicker or thinner than they like.
+- A guest puts a flavor down to the ingredient that gives most of it, and to the day whose purchases
+  of that give most.
 - Renown follows recent verdicts, and a party that's turned away counts as disgusted. Three parties
-  come each day, and one more for each 20 points. Rounding keeps it from 5 to 96, so at most seven
-  come.
+  come each day, and one more for each 20 points.
 - Each day one ware is half price, rounded down, and one is double. The rest drift by up to a fifth.
   On the first day, the cheap one is turnips.
 - The guest book shows only what a guest loves until they've been served.
-- A file that isn't a playable inn is refused and left alone. If two runs share a file, the one that
-  finds it changed stops without saving. Both exit with 1. `--seed` is ignored for a saved game.
+- A file that isn't a whole, playable inn is refused and left alone. If two runs share a file, the
+  one that finds it changed stops without saving. Both exit with 1. `--seed` is ignored for a saved
+  game.

@@ -39,14 +39,13 @@ and stop short of the text that describes it.
   times for each ingredient, and the pace and steam of each heat, come from tables that are only
   tested.
 - An hour at a boil burns a thick stew, and at a simmer or a boil a stodgy or dry one. Nothing else
-  does, and no burn is ever lost. How many of a day's hours burn, and so how much of that day's
-  burning is in a bowl, is only tested.
+  does, and no burn is ever lost. How much of that same day's burning is in a bowl is only tested.
 
 **Money**
 - A purchase costs the market's price for the day, and is refused only if it isn't for sale, won't
   fit or costs more than you have. A refusal changes nothing.
-- A cheap ware is half its usual price, a scarce one is double, and the rest are within a fifth, all
-  to the penny. That every ware is on sale each day, with one cheap and one scarce, is only tested.
+- Every ware is on sale each day. One is half its usual price, one is double, and the rest are
+  within a fifth, all to the penny.
 - A day adds 1d, 2d, 3d, 4d or 6d to the purse for each bowl, by the verdict on the party's first,
   and takes 0d, 5d or 12d for wood. You can always open on embers, and are never in debt.
 
@@ -57,8 +56,11 @@ and stop short of the text that describes it.
 - A guest notices what they love or hate from a level of 15, finds it strong from 30, and minds a
   bowl that's two steps too thick or thin. Working out levels and thickness is only tested.
 - A raw or burnt bowl leaves nobody content, and nobody is delighted unless they notice what they
-  love and what they hate isn't strong. What counts as burnt, and the rest of the scoring, is only
-  tested.
+  love and what they hate isn't strong.
+- A bowl does delight a guest if it has their favorite and their thickness, what they love is strong
+  but not overpowering, they don't notice what they hate, and it has no fault that anyone would find.
+  What counts as burnt or as a fault, and the rest of the scoring, is only tested.
+- Delighting every party never lowers renown, and disgusting every party never raises it.
 - A keepsake comes at a guest's third delight, and at no other time.
 
 **Commands**
@@ -66,20 +68,23 @@ and stop short of the text that describes it.
   as it was set.
 
 The compiler also checks that a verdict can depend only on the guest and the bowl, that tastes are
-constants, and that the program buys, waters, sets the heat and opens only in answer to a command.
+constants, and that the program buys, waters, sets the heat and opens only in answer to the command
+that it last read.
 
 ## What's checked at run time
 
-Arithmetic is checked for overflow. A saved game is checked as it's read, for a pot of 4 to 40 liters
-and for days and sums that could come up in play.
+Arithmetic is checked for overflow. A saved game is checked as it's read: no field is missing or
+unknown, the pot holds 4 to 40 liters, nothing in it is from a later day, and the day, the purse and
+the burns are under ten billion. There's no checksum, so a changed digit may go unnoticed.
 
 ## What's only tested
 
 - Flavors, thickness and scoring are compared with a plain version, and so are the bowls and burns of
   hundred-day games.
-- How verdicts move renown, which travelers come, and reading commands.
+- How far verdicts move renown, which travelers come, and reading commands.
 - All of the printed text, including that the prices on the board are the ones charged, that the
-  printed payments add up to the purse, and that the forecast comes true.
+  printed payments add up to the purse, that the forecast comes true, and that a guest names the
+  right day's cooking.
 - That the program carries out each line once, and saves each move before showing it. Saving is
   tested against crashes, damaged files and two players at once.
 - Simple robot innkeepers show that care pays, and that every guest can be won.
