@@ -1,19 +1,7 @@
 # Notes
 
 ## Open questions
-- SPEC.md doesn't say whether a game is kept between runs. It is if the player names a file, and
-  otherwise the program touches no file.
-- SPEC.md gives no way to win or lose. The game never ends, and an inn can't go under.
-- Should an eighth party be able to come? It would take 100 renown, and rounding keeps renown from 5
-  to 96. Rounding also stops it up to 5 points short of what guests think, so an inn that always
-  pleases settles at 71 from below, with six parties, and at 80 from above, with seven. Rounding
-  toward each verdict would cure both, and would change the game's balance.
-- Should the oldest traces ever leave the pot? The ladle rounds the oldest shares down, so up to
-  100 mg stays for good. That keeps a trace of Gran's stock, as the ending says, but it can also keep
-  a speck of some old purchase, which the list then shows as the oldest. Rounding evenly would in
-  time serve both.
-- Should `buy 2 cabbages` and `add water` be understood? A ware is named by three or more of its
-  first letters, and `add` means `buy`, so both get "Nobody here has heard of that".
+None.
 
 ## Rules that must always hold
 1. A bowl takes the same share of everything in my pot, give or take rounding, and what's in the
@@ -24,10 +12,15 @@
 5. A guest judges the bowl in front of them by their own lasting tastes, and by nothing else.
 6. My pot never empties, and never overflows.
 7. I pay the posted price, I get every penny that my guests pay, and I'm never in debt.
+8. A line that's refused changes nothing.
+9. What the forecast and the morning page tell me is true of the day that I then play.
+10. My saved inn still opens.
 
 ## Other rules that a player would notice
+- The game never ends, and an inn can't go under.
 - A liter weighs a kilogram. Neither the ladle nor the fire takes the last 4 liters, so a party may
   go short or be turned away.
+- The ladle rounds the oldest shares down, so the oldest milligrams may stay in the pot for good.
 - The inn is open from 6 am to 10 pm at the chosen heat, and is on embers overnight. The heat stays
   as it was set until it's changed.
 - What's bought goes straight into the pot. There's no larder, and no undo. Tasting takes nothing.
@@ -43,10 +36,13 @@
 - A guest puts a flavor down to the ingredient that gives most of it, and to the day whose purchases
   of that give most.
 - Renown follows recent verdicts, and a party that's turned away counts as disgusted. Three parties
-  come each day, and one more for each 20 points.
+  come each day, and one more for each 20 points. Rounding keeps renown from 5 to 96, so seven
+  parties are the most that come in play.
 - Each day one ware is half price, rounded down, and one is double. The rest drift by up to a fifth.
   On the first day, the cheap one is turnips.
 - The guest book shows only what a guest loves until they've been served.
+- A game is kept only in a file that the player names. Otherwise the program touches no file.
+- Input has no size limit, and a save has no checksum.
 - A file that isn't a whole, playable inn is refused and left alone. If two runs share a file, the
   one that finds it changed stops without saving. Both exit with 1. `--seed` is ignored for a saved
   game.
