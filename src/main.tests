@@ -186,3 +186,47 @@ test "a saved game that has lost its purse is refused, and not given a new one" 
     expect read_file("inn") == bad
   })
 }
+
+test "a ware can be ordered in the plural" with scenarios {
+  with_game(() => {
+    expect replies("buy 2 cabbages\nbuy EELS\nbuy cabbagey\nbuy 2 kg barley\n") == """
+      In goes 2.0 kg of cabbage, for 8d. You have 32d, and room for 10.9 L.
+      At this heat, it'll be ready by 8 am.
+      In goes 500 g of eel, for 13d. You have 19d, and room for 10.4 L.
+      At this heat, it'll be ready by 8 am.
+      Nobody here has heard of that. `market` lists what's for sale.
+      Say how many lots of what, as in `buy 2 turnips`.
+
+      """
+  })
+}
+
+test "water can be added or bought, and is still free" with scenarios {
+  with_game(() => {
+    typed = "add water\nadd 3 water\nadd water 2\nbuy 1 water\nadd 0 water\nadd 7 water\nmarket\n"
+    answers = """
+      Say how many whole liters, as in `water 5`.
+      The pot holds 30.0 L of brothy stew, with room for 9.9 L more.
+      The pot holds 32.0 L of brothy stew, with room for 7.9 L more.
+      The pot holds 33.0 L of brothy stew, with room for 6.9 L more.
+      Say how many whole liters, as in `water 5`.
+      It won't fit. There's room for 6.9 L more.
+
+      """
+    expect replies(typed) == answers + morning.market_board(Inn.new(7))
+  })
+}
+
+test "a heat's name alone sets the fire" with scenarios {
+  with_game(() => {
+    expect replies("boil\nEmbers\nbuy mutton\nsimmer\nsimmer down\n") == """
+      The fire is at a rolling boil (12d a day).
+      The fire is down to embers (free).
+      In goes 1.0 kg of mutton, for 33d. You have 7d, and room for 11.9 L.
+      At this heat, it'll be raw all day.
+      The fire is at a simmer (5d a day).
+      That's nothing an innkeeper does. `help` lists what you can do.
+
+      """
+  })
+}
