@@ -36,3 +36,79 @@ test "each word is read as its own command" {
   ].filter_map(word => parse(word))
     == [:open, :taste, :almanac, :guests, :market, :pot, :help, :help, :quit, :quit]
 }
+
+// None for a line that's refused.
+fn understood(line: Str) -> Command? {
+  parse(line) catch _ { none }
+}
+
+// All that an ingredient may be called. Gran's stock isn't a ware, so it has no plural.
+fn names_of(ingredient: Ingredient) -> List<Text> {
+  name = ingredient.name
+  starts = List.filled_by(name.size - 2, at => "{name[..at + 3]}")
+  if ingredient == :stock { starts } else { starts + ["{name}s"] }
+}
+
+// Every line that's a move, for amounts of 1 and 12, with what it does.
+fn moves() -> Map<Text, Command> {
+  var all: Map<Text, Command> = Map.of_pairs([("open", :open)])
+  for heat in Heat.all {
+    all["heat {heat.name}"] = :heat(heat)
+    all["{heat.name}"] = :heat(heat)
+  }
+
+  for verb in ["buy", "add"] {
+    for count in [1, 12] {
+      all["water {count}"] = :water(count)
+      all["{verb} {count} water"] = :water(count)
+      all["{verb} water {count}"] = :water(count)
+      for ingredient in Ingredient.all {
+        for name in names_of(ingredient) {
+          all["{verb} {name}"] = :buy(ingredient, 1)
+          all["{verb} {count} {name}"] = :buy(ingredient, count)
+          all["{verb} {name} {count}"] = :buy(ingredient, count)
+        }
+      }
+    }
+  }
+
+  all
+}
+
+test "every way to word a move is understood, in capitals too" {
+  for line, move in moves() {
+    expect (line, understood(line), understood(line.upper_ascii())) == (line, move, move)
+  }
+}
+
+test "a word that's only close to a ware's name is refused" {
+  names = Ingredient.all.flat_map(ingredient => names_of(ingredient))
+  ingredient = each(Ingredient.all)
+  for size in 1..=ingredient.name.size {
+    for ending in ["", "s", "ss", "es", "y"] {
+      word = "{ingredient.name[..size]}{ending}"
+      if not names.has(word) { expect parse("buy {word}") fails :unknown_ingredient }
+    }
+  }
+}
+
+test "no other line of up to four words is taken for a move" {
+  vocabulary = [
+    "", "buy", "add", "water", "waters", "wat", "heat", "boil", "boils", "open", "eels", "0", "12",
+  ]
+  known = moves()
+  start = "{each(vocabulary)} {each(vocabulary)}"
+  for third in vocabulary {
+    for fourth in vocabulary {
+      line = "{start} {third} {fourth}".words().list().join(" ")
+      expect (line, understood(line)) == (line, known.get(line))
+    }
+  }
+}
+
+test "water with a missing or bad amount gets the same answer, however it's ordered" {
+  amount = each("", "0", "-3", "1.5", "some", "2 3", "3 liters", "99999999999999999999")
+  verb = each("buy", "add")
+  line = each("water {amount}", "{verb} water {amount}", "{verb} {amount} water")
+  expect parse(line) fails :bad_water
+}
