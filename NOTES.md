@@ -24,6 +24,9 @@ None.
 - The inn is open from 6 am to 10 pm at the chosen heat, and is on embers overnight. The heat stays
   as it was set until it's changed.
 - What's bought goes straight into the pot. There's no larder, and no undo. Tasting takes nothing.
+- A `buy` or `add` whose next or last word is `water` is an order for water, and any other words are
+  its amount. So `add some water` is asked for whole liters. Water and Gran's stock aren't wares, and
+  have no plural.
 - Wood is paid for on opening: nothing for embers, 5d for a simmer and 12d for a boil.
 - A thick stew burns at a boil, and a stodgy or dry one at a simmer too. The burnt taste stays with
   whatever was in the pot then.

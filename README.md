@@ -22,6 +22,10 @@ file, nothing is kept. `--seed 7` makes a new game's prices and travelers repeat
 `taste` forecasts the day's stew, `almanac` says what each ingredient does, `guests` says who likes
 what, and `pot` and `market` list their contents. There are also `help` and `quit`.
 
+A ware is named by three or more of its first letters, or by its whole name with an "s" added. `add`
+means `buy`, and the amount may come before or after the name. `add 3 water` does what `water 3`
+does, and `embers`, `simmer` or `boil` alone sets that heat.
+
 ## What's proved
 
 These hold for every call that returns, on any day of any game. They're about the state of the game,

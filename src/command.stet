@@ -1,5 +1,6 @@
 // Reads what the player types.
 import ./inn { Count }
+import ./market
 import ./pantry { Ingredient }
 import ./pot { Heat }
 
@@ -25,16 +26,29 @@ pub table Mistake    | message: Str {
   picking_out        | "Gran's one rule: what goes in the pot comes out by the ladle, or not at all."
 }
 
-// The first three letters are enough, so "turnip" and "potato" work too.
+// The first three letters are enough, so "turnip" and "potato" work too. So does a ware's whole
+// name with an "s" added.
+fn is_called(ingredient: Ingredient, word: Str) -> Bool {
+  is_start = word.size >= 3 and ingredient.name.starts_with(word)
+  is_plural = market.lot(ingredient) is not none and word == "{ingredient.name}s"
+  is_start or is_plural
+}
+
 fn ingredient_named(word: Str) -> Ingredient {
-  named = Ingredient.all.first_where(each => word.size >= 3 and each.name.starts_with(word))
-  named else fail Mistake.unknown_ingredient
+  Ingredient.all.first_where(each => is_called(each, word)) else fail Mistake.unknown_ingredient
 }
 
 fn count_in(word: Str) -> Count? { Count.of(try word.to_int()) }
 
+fn parse_water(amount: [Str]) -> Command {
+  [number] = amount else fail Mistake.bad_water
+  :water(count_in(number) else fail Mistake.bad_water)
+}
+
 fn parse_purchase(words: [Str]) -> Command {
   match words {
+    ["water", ..] => parse_water(words[1..])
+    [.., "water"] => parse_water(words[..words.size - 1])
     [name] if name.to_int() is none => :buy(ingredient_named(name), 1)
     [number, name] if count_in(number) is some(lots) => :buy(ingredient_named(name), lots)
     [name, number] if count_in(number) is some(lots) => :buy(ingredient_named(name), lots)
@@ -49,10 +63,10 @@ pub fn parse(line: Str) -> Command? {
   match words {
     [] => none
     ["buy" | "add", ..] => parse_purchase(words[1..])
-    ["water", number] => :water(count_in(number) else fail Mistake.bad_water)
-    ["water", ..] => fail Mistake.bad_water
+    ["water", ..] => parse_water(words[1..])
     ["heat", name] => :heat(Heat.from_name(name) else fail Mistake.bad_heat)
     ["heat", ..] => fail Mistake.bad_heat
+    [name] if Heat.from_name(name) is some(heat) => :heat(heat)
     ["open"] => :open
     ["taste"] => :taste
     ["almanac"] => :almanac
