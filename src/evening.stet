@@ -3,7 +3,7 @@ import ./comments
 import ./guests { Guest }
 import ./inn { Evening, Inn }
 import ./pantry { Ingredient, Stage }
-import ./pot { Batch, Stew }
+import ./pot { Batch, Stew, gram }
 import ./regulars
 import ./service { Visit }
 import ./words { paragraph }
@@ -30,13 +30,35 @@ fn survivor_row(name: Str, cells: [Text], since: Str) -> Text {
   "  {name.pad_end(13)}{cells.map(cell => cell.pad_start(11)).join("")}   {since}".trim_end() + "\n"
 }
 
+spec fn left_from(batches: [Batch], day: Int) -> Int {
+  batches.sum(batch => if batch.day == day { batch.amount } else { 0 })
+}
+
+// The day to date these purchases from. Specks can stay for good, so they only count if that's all
+// there is.
+fn oldest_day(batches: [Batch]) -> Size {
+  claim batches.any(batch => batch.day == result)
+
+  // If any day has a gram left, so does this one, and no such day is older.
+  claim every batch in batches {
+    if left_from(batches, batch.day) >= gram {
+      left_from(batches, result) >= gram and result <= batch.day
+    }
+  }
+
+  // A speck is only named if nothing is older.
+  claim if left_from(batches, result) < gram { batches.all(batch => result <= batch.day) }
+
+  batches[0].day
+}
+
 fn survivor(ingredient: Ingredient, batches: [Batch]) -> Text {
   cells = Stage.all.map(stage => {
     amount = batches.sum(batch => if batch.stage() == stage { batch.amount } else { 0 })
     if amount == 0 { "-" } else { words.weight(amount) }
   })
 
-  oldest = batches[0].day
+  oldest = oldest_day(batches)
   survivor_row(ingredient.label, cells, if oldest == 0 { "Gran's day" } else { "day {oldest}" })
 }
 

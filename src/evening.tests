@@ -29,6 +29,46 @@ test "what has been served to the last milligram isn't a survivor, or the oldest
     == survivors(Stew { water: liter, batches: left })
 }
 
+// There are few days, and amounts near a gram, so that a day's purchases often add up to one.
+type EarlyDay = Int where 0 <= it <= 3
+
+table Crumb | amount: Size {
+  gone      | 0
+  speck     | 1
+  half      | 500
+  nearly    | 999
+  whole     | 1000
+}
+
+data Purchase { is_eel: Bool, day: EarlyDay, crumb: Crumb, is_cooked: Bool }
+
+test "each row is dated by the oldest day with a gram left, or else with any" (
+  purchases: List<Purchase>,
+) {
+  batches = purchases.map(purchase => Batch {
+    ingredient: if purchase.is_eel { :eel } else { :salt },
+    day: purchase.day,
+    amount: purchase.crumb.amount,
+    cooked: if purchase.is_cooked { 3 } else { 0 },
+  })
+
+  rows = survivors(Stew { water: liter, batches }).lines().map(line => "{line.trim()}")
+  for ingredient in [Ingredient.eel, :salt] {
+    left = List.filled_by(4, day => {
+      batches
+        .filter(each => each.ingredient == ingredient and each.day == day)
+        .sum(each => each.amount)
+    })
+
+    row = rows.first_where(each => each.starts_with(ingredient.label))
+    oldest = left.find_where(amount => amount >= 1000) else left.find_where(amount => amount > 0)
+    expect (row is none) == (oldest is none)
+    if row is some(text) and oldest is some(day) {
+      expect text.ends_with(["Gran's day", "day 1", "day 2", "day 3"][day])
+    }
+  }
+}
+
 test "the day closes with each guest's comment, the takings and the survivors" (seed: u64) {
   var inn = Inn.new(seed)
   evening = inn.open()
