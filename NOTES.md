@@ -21,6 +21,9 @@ None.
 - A liter weighs a kilogram. Neither the ladle nor the fire takes the last 4 liters, so a party may
   go short or be turned away.
 - The ladle rounds the oldest shares down, so the oldest milligrams may stay in the pot for good.
+- "Oldest from", in the evening's list and in `pot`, is the oldest day whose purchases of that
+  ingredient still weigh a gram or more together. Gran's day counts as a day. If no day has a gram
+  left, it's the oldest that has any.
 - The inn is open from 6 am to 10 pm at the chosen heat, and is on embers overnight. The heat stays
   as it was set until it's changed.
 - What's bought goes straight into the pot. There's no larder, and no undo. Tasting takes nothing.

@@ -49,7 +49,15 @@ fn oldest_day(batches: [Batch]) -> Size {
   // A speck is only named if nothing is older.
   claim if left_from(batches, result) < gram { batches.all(batch => result <= batch.day) }
 
-  batches[0].day
+  var left = Map<Size, Int>()
+  for at, batch in batches {
+    invariant every day: Size { (left.get(day) else 0) == left_from(batches[..at], day) }
+
+    left.get_or_insert(batch.day, 0) += batch.amount
+  }
+
+  oldest = batches.min_by(batch => (left[batch.day] < gram, batch.day))
+  (oldest else panic("a survivor has a batch")).day
 }
 
 fn survivor(ingredient: Ingredient, batches: [Batch]) -> Text {

@@ -3,7 +3,7 @@ import ./pot { Heat, Pot, gram, kilogram, liter }
 import ./service { Service }
 import ./taste
 
-test "the survivors are listed by ingredient and stage, with the oldest batch's day" {
+test "the survivors are listed by ingredient and stage, with the oldest day" {
   stew = Stew {
     water: 20 * liter,
     batches: [
