@@ -22,12 +22,22 @@ test "every ware cooks and tastes as Gran wrote" {
     mushrooms  2 h  earthy 7, savory 4          3 d  earthy 5, savory 4
     barley     7 h  body 6                      4 d  body 10
     beans     15 h  body 5, savory 3, earthy 2  6 d  body 11, savory 3, earthy 2
-    bones     18 h  savory 7                    7 d  savory 13, body 4
+    bones     20 h  savory 7                    7 d  savory 13, body 4
     eel        2 h  savory 6                    1 d  savory 2, sour 2
     bacon      5 h  savory 9, salty 6           4 d  salty 7, savory 6
     mutton    11 h  savory 13, body 2           5 d  savory 11, body 4
     thyme      1 h  herby 15                    2 d  herby 2, bitter 2
     pepper     1 h  fiery 13                    3 d  fiery 6
     salt       1 h  salty 6                     1 h  salty 6
+    """
+}
+
+test "the margin says that nights are on embers" {
+  expect page().lines()[18..].join("\n") == """
+    In the margin: "By day, embers take twice as long, and a boil half. Nights are
+    on embers. Body is thickness: brothy from 12, hearty from 25, thick from 40,
+    stodgy from 60. Everyone wants a little salt and something to chew, and nobody
+    wants it bitter. A kilo of something raw will pass in a well-filled pot, but
+    two won't. The more that's melted into it, the better it gets."
     """
 }
