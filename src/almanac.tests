@@ -1,3 +1,5 @@
+import ./pot { Pot }
+
 test "the almanac shows how cheap turnips turn" {
   expect page()
     .lines()
@@ -40,4 +42,41 @@ test "the margin says that nights are on embers" {
     wants it bitter. A kilo of something raw will pass in a well-filled pot, but
     two won't. The more that's melted into it, the better it gets."
     """
+}
+
+// Puts some in a real pot at 6 am, and counts the hours until it has reached this stage.
+fn hours_in_the_pot(ingredient: Ingredient, heat: Heat, stage: Stage) -> Int {
+  var stewing = Pot.inherited(), hours = 0
+  stewing.add(ingredient, 1, 1)
+  while stewing.stew.batches.any(batch => batch.day == 1 and Int(batch.stage()) < Int(stage)) {
+    is_open = 6 <= (6 + hours) % 24 < 22
+    _ = hearth.burn_for_an_hour(edit stewing, if is_open { heat } else { :embers })
+    hours += 1
+  }
+
+  hours
+}
+
+test "the almanac's hours are those of a real pot, and its days are within a day" {
+  ware = each(Ingredient.all.filter(each => each != :stock))
+  line = page().lines().first_where(each => each.starts_with("  {ware.label} ")) else panic("a row")
+  cells = line.words().list()
+  units = List.filled_by(cells.size, at => at).filter(at => cells[at] is "h" | "d")
+  expect units.size == 2
+  for which, stage in [Stage.tender, :dissolved] {
+    number = cells[units[which] - 1].to_int() else panic("a unit follows a number")
+    hours = hours_in_the_pot(ware, :simmer, stage)
+    if cells[units[which]] == "h" {
+      expect number == hours
+    } else {
+      expect (24 * number - hours).abs() < 24
+    }
+  }
+}
+
+test "a purchase is ready when it's said to be, at any heat" {
+  (ingredient, heat) = (each(Ingredient.all), each(Heat.all))
+  hour = 6 + hours_in_the_pot(ingredient, heat, :tender)
+  outlook = if hour < 22 { "ready by {words.clock(hour)}" } else { "raw all day" }
+  expect readiness(ingredient, heat) == "At this heat, it'll be {outlook}."
 }
