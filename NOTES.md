@@ -26,6 +26,8 @@ None.
   left, it's the oldest that has any.
 - The inn is open from 6 am to 10 pm at the chosen heat, and is on embers overnight. The heat stays
   as it was set until it's changed.
+- The almanac's hours are by the clock, from 6 am, with the day at a simmer and the night on embers.
+  Its days are right to within a day.
 - What's bought goes straight into the pot. There's no larder, and no undo. Tasting takes nothing.
 - A `buy` or `add` whose next or last word is `water` is an order for water, and any other words are
   its amount. So `add some water` is asked for whole liters. Water and Gran's stock aren't wares, and

@@ -7,9 +7,17 @@ import ./taste { Flavor }
 import ./words
 
 const typical_pot = 30 * liter
+const open_hours = hearth.closing_time - hearth.dawn
 
+// By the clock, from dawn, with days at this heat and nights on embers.
 fn hours_to_tender(ingredient: Ingredient, heat: Heat) -> Size {
-  ingredient.tender_at.ceil_div(heat.pace)
+  var hours = 0, cooked = 0
+  while cooked < ingredient.tender_at {
+    cooked += if hours % 24 < open_hours { heat.pace } else { Heat.embers.pace }
+    hours += 1
+  }
+
+  hours
 }
 
 // When something that goes in this morning will be fit to eat.
@@ -21,7 +29,6 @@ pub fn readiness(ingredient: Ingredient, heat: Heat) -> Text {
 
 // How long it takes to dissolve, over days at a simmer and nights on embers.
 fn time_to_dissolve(ingredient: Ingredient) -> Text {
-  open_hours = hearth.closing_time - hearth.dawn
   if ingredient.dissolved_at <= open_hours * Heat.simmer.pace {
     return "{ingredient.dissolved_at.ceil_div(Heat.simmer.pace)} h"
   }
@@ -64,9 +71,10 @@ pub fn page() -> Text {
   }
 
   text + words.paragraph(
-    "In the margin: \"Embers take twice as long, and a boil half. Body is thickness: brothy from "
-      + "12, hearty from 25, thick from 40, stodgy from 60. Everyone wants a little salt and "
-      + "something to chew, and nobody wants it bitter. A kilo of something raw will pass in a well-filled pot, but two won't. The more that's melted into it, the "
-      + "better it gets.\""
+    "In the margin: \"By day, embers take twice as long, and a boil half. Nights are on embers. "
+      + "Body is thickness: brothy from 12, hearty from 25, thick from 40, stodgy from 60. "
+      + "Everyone wants a little salt and something to chew, and nobody wants it bitter. A kilo of "
+      + "something raw will pass in a well-filled pot, but two won't. The more that's melted into "
+      + "it, the better it gets.\""
   )
 }
