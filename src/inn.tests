@@ -1,4 +1,5 @@
 import random
+import ./careless
 import ./pot { gram, kilogram }
 import ./taste
 
@@ -101,15 +102,7 @@ test "a careless hundred days go as the plain version says" (seed: u64) {
   set_time_limit(120s)
   var inn = Inn.new(seed), rng = random.new(seed)
   for _ in 0..100 {
-    for ingredient in rng.sample(Ingredient.all, 2) {
-      inn.buy(ingredient, rng.between(1, 3)) catch _ {}
-    }
-
-    if rng.below(3) > 0 {
-      inn.add_water(rng.between(1, 16)) catch _ {}
-    }
-
-    inn.set_heat(if inn.purse < 12 { :embers } else { Heat.all[rng.below(3)] })
+    careless.prepare(edit inn, edit rng)
 
     var plain = copy inn.pot
     (bowls, caught_at) = plain_day(edit plain, inn.heat, inn.expected())

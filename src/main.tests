@@ -263,3 +263,31 @@ test "an old inn's list doesn't date an ingredient by a speck" with scenarios {
     expect read_file("inn") == old_inn
   })
 }
+
+test "the forecast for beans at a boil" with scenarios {
+  with_game(() => {
+    expect replies("heat boil\nbuy 2 beans\ntaste\n") == """
+      The fire is at a rolling boil (12d a day).
+      In goes 2.0 kg of beans, for 16d. You have 24d, and room for 10.9 L.
+      At this heat, it'll be ready by 2 pm.
+      You taste it, and think ahead to the first guest and the last.
+                         now         11 am          6 pm      tomorrow
+        savory            26 *          28 *          40 **         45 **
+        sweet             12            13            15 *          15 *
+        earthy             2             2             8            12
+        sour               0             0             0             0
+        herby              2             2             2             2
+        fiery              0             0             0             0
+        salty             14            15 *          18 *          20 *
+        bitter             6             7             0             0
+        burnt              0             0             0             5
+        body       brothy 17     brothy 19     hearty 35      thick 50
+        raw                6%            7%            0%            0%
+        tender             9%           10%           20%           14%
+        (* noticeable, ** strong, *** overpowering)
+      It will catch and burn by 7 pm. Thin it, or lower the heat.
+      Too much will still be raw at 1 pm.
+
+      """
+  })
+}

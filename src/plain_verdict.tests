@@ -1,4 +1,4 @@
-// A plain version of how a bowl is judged, for verdict.tests to compare with. It shares only the
+// A plain version of how a bowl is judged, for other tests to compare with. It shares only the
 // tables of ingredients and tastes with the real one, and every number is written out again.
 import ./guests { Guest, tastes }
 import ./pantry { Ingredient, Stage }
@@ -7,7 +7,7 @@ import ./taste { Flavor, character }
 import ./verdict { Remark, Verdict }
 
 // The average by weight, in which water counts as 0.
-fn average(bowl: Stew, value: fn(Batch) -> Int) -> Int {
+pub fn average(bowl: Stew, value: fn(Batch) -> Int) -> Int {
   var total = 0, weight = Int(bowl.water)
   for batch in bowl.batches {
     total += batch.amount * value(batch)
@@ -17,11 +17,11 @@ fn average(bowl: Stew, value: fn(Batch) -> Int) -> Int {
   total / weight
 }
 
-fn level(bowl: Stew, flavor: Flavor) -> Int {
+pub fn level(bowl: Stew, flavor: Flavor) -> Int {
   average(bowl, batch => character(batch.ingredient, batch.stage()).strength(flavor))
 }
 
-fn percent(bowl: Stew, stage: Stage, ingredients: [Ingredient]) -> Int {
+pub fn percent(bowl: Stew, stage: Stage, ingredients: [Ingredient]) -> Int {
   average(bowl, batch => if batch.stage() == stage and ingredients.has(batch.ingredient) {
     100
   } else {
@@ -29,7 +29,7 @@ fn percent(bowl: Stew, stage: Stage, ingredients: [Ingredient]) -> Int {
   })
 }
 
-fn too_much(flavor: Flavor) -> Int {
+pub fn too_much(flavor: Flavor) -> Int {
   if flavor == :salty { 45 } else if flavor == :savory { 100 } else { 70 }
 }
 

@@ -1,4 +1,7 @@
-import ./pot { Pot }
+import ./careless
+import ./pantry { Ingredient, Stage }
+import ./plain_verdict { average, level, percent, too_much }
+import ./pot { Batch, Pot, gram, kilogram }
 
 test "the forecast warns of raw food, burning and running out" {
   var inn = Inn.new(7)
@@ -40,4 +43,107 @@ test "the middle columns are the bowls that the first and last guests get" (seed
   visits = inn.open().service.visits
   expect foretold[1..3]
     == [visits[0], visits[visits.size - 1]].map(visit => taste.level(visit.bowls[0], :earthy))
+}
+
+// What's printed in one column of a chart, each cell after its row's name.
+fn column(rows: [Str], at: Int) -> List<Text> {
+  rows.map(line => {
+    padded = line.pad_end(words.page_width)
+    "{padded[..12]} {padded[12 + 14 * at..26 + 14 * at]}".words().list().join(" ")
+  })
+}
+
+// What a column should say of this stew, with every threshold written out again.
+fn true_column(sample: Sample, shows_burnt: Bool) -> List<Text> {
+  stew = sample.stew
+  var cells: List<Text> = [sample.title]
+  for flavor in Flavor.all {
+    found = level(stew, flavor)
+    mark = if found >= too_much(flavor) {
+      " ***"
+    } else if found >= 30 {
+      " **"
+    } else if found >= 15 {
+      " *"
+    } else {
+      ""
+    }
+
+    cells.push("{flavor.name} {found}{mark}")
+  }
+
+  if shows_burnt { cells.push("burnt {burnt_level(stew)}") }
+
+  body = average(stew, batch => taste.character(batch.ingredient, batch.stage()).body)
+  steps = [12, 25, 40, 60].count(from => body >= from)
+  cells.push("body {["watery", "brothy", "hearty", "thick", "stodgy"][steps]} {body}")
+  cells.push("raw {percent(stew, :raw, Ingredient.all)}%")
+  cells.push("tender {percent(stew, :tender, Ingredient.all)}%")
+  cells
+}
+
+fn burnt_level(stew: Stew) -> Int { average(stew, batch => 4 * batch.scorched) }
+
+fn expect_chart_of(rows: [Str], samples: [Sample]) {
+  shows_burnt = samples.any(sample => burnt_level(sample.stew) > 0)
+  for at, sample in samples { expect column(rows, at) == true_column(sample, shows_burnt) }
+  expect rows.all(line => line.size <= 12 + 14 * samples.size)
+}
+
+test "every figure and mark in the forecast is true of the day that's then played" (seed: u64) {
+  set_time_limit(120s)
+  for before in careless.mornings(seed) {
+    var inn = copy before
+    visits = inn.open().service.visits
+    served =
+      visits.map(visit => Sample { title: words.clock(visit.guest.hour), stew: visit.bowls[0] })
+
+    var samples: List<Sample> = [Sample { title: "now", stew: before.pot.stew }]
+    samples.extend(served.first_items(1))
+    if served.size > 1 { samples.extend(served.last_items(1)) }
+    samples.push(Sample { title: "tomorrow", stew: inn.pot.stew })
+
+    forecast = page(before)
+    above_the_key = forecast.cut_text("  (* noticeable, ** strong, *** overpowering)").0
+    expect_chart_of(above_the_key.lines()[1..], samples)
+  }
+}
+
+// A game seldom lands right on a threshold, so this tries every level up to the highest.
+test "each flavor gets its marks at exactly their levels" {
+  (flavor, ingredient, stage) = each(
+    (Flavor.savory, Ingredient.bacon, Stage.tender),
+    (Flavor.sweet, Ingredient.carrots, Stage.tender),
+    (Flavor.earthy, Ingredient.mushrooms, Stage.tender),
+    (Flavor.sour, Ingredient.apples, Stage.tender),
+    (Flavor.herby, Ingredient.thyme, Stage.tender),
+    (Flavor.fiery, Ingredient.pepper, Stage.tender),
+    (Flavor.salty, Ingredient.salt, Stage.dissolved),
+    (Flavor.bitter, Ingredient.pepper, Stage.dissolved),
+  )
+  cooked = if stage == :tender { ingredient.tender_at } else { ingredient.dissolved_at }
+  for wanted in 0..=101 {
+    amount = (wanted * kilogram).ceil_div(taste.character(ingredient, stage).strength(flavor))
+    stew = Stew {
+      water: kilogram - amount,
+      batches: [Batch { ingredient, day: 1, amount, cooked }],
+    }
+
+    expect level(stew, flavor) == wanted
+
+    samples = [Sample { title: "now", stew }]
+    expect_chart_of(chart(samples).lines(), samples)
+  }
+}
+
+test "the faintest burn in any one column brings out the burnt row" {
+  burnt_at = each(0..4)
+  samples = List.filled_by(4, at => {
+    scorched = if at == burnt_at { 1 } else { 0 }
+    batch = Batch { ingredient: :stock, day: 0, amount: 250 * gram, scorched }
+    Sample { title: "now", stew: Stew { water: 750 * gram, batches: [batch] } }
+  })
+
+  expect burnt_level(samples[burnt_at].stew) == 1
+  expect_chart_of(chart(samples).lines(), samples)
 }
