@@ -1,4 +1,5 @@
 import ./careless
+import ./guests { Guest }
 import ./pantry { Ingredient, Stage }
 import ./plain_verdict { average, level, percent, too_much }
 import ./pot { Batch, Pot, gram, kilogram }
@@ -146,4 +147,52 @@ test "the faintest burn in any one column brings out the burnt row" {
 
   expect burnt_level(samples[burnt_at].stew) == 1
   expect_chart_of(chart(samples).lines(), samples)
+}
+
+// What the player should have been warned of, going by what happened.
+fn due_warnings(expected: [Guest], day: Service) -> List<Text> {
+  var due = List<Text>()
+  if day.caught_at is some(hour) {
+    due.push("It will catch and burn by {words.clock(hour)}. Thin it, or lower the heat.")
+  }
+
+  if raw_hours(day).max() is some(hour) {
+    due.push("Too much will still be raw at {words.clock(hour)}.")
+  }
+
+  if day.visits.sum(visit => visit.bowls.size) < expected.sum(guest => guest.bowls) {
+    due.push("There won't be enough to go round.")
+  }
+
+  due
+}
+
+fn raw_hours(day: Service) -> List<Size> {
+  day.visits
+    .filter(visit => percent(visit.bowls[0], :raw, Ingredient.all) >= 5)
+    .map(visit => visit.guest.hour)
+}
+
+test "the forecast warns of just what then happens, and names the last raw bowl" (seed: u64) {
+  set_time_limit(120s)
+  for before in careless.mornings(seed) {
+    var inn = copy before
+    day = inn.open().service
+    forecast = page(before)
+    below_the_key = forecast.cut_text("overpowering)\n").1 else panic("the key is always there")
+    expect below_the_key.lines().map(line => "{line}") == due_warnings(before.expected(), day)
+  }
+}
+
+// Without these, the tests of careless inns could pass and show little.
+test "careless inns meet every kind of day that the forecast has to tell of" {
+  days = [u64(1), 2, 3].flat_map(seed => careless.mornings(seed)).map(before => {
+    var inn = copy before
+    inn.open().service
+  })
+
+  expect [0, 1, 2, 3].all(parties => days.any(day => day.visits.size == parties))
+  expect days.any(day => day.caught_at is not none)
+  expect days.any(day => day.turned_away.is_empty() and day.caught_at is none)
+  expect days.any(day => 1 < Set.of(raw_hours(day)).size and raw_hours(day).size < day.visits.size)
 }
