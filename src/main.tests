@@ -291,3 +291,43 @@ test "the forecast for beans at a boil" with scenarios {
       """
   })
 }
+
+test "the first morning" with scenarios {
+  with_game(() => {
+    opening = """
+      THE POT THAT NEVER EMPTIES
+
+      Your grandmother lit this fire before you were born, and the pot over it has
+      not been empty since. Now the inn is yours, and so is her ladle. Whatever you
+      put in today, somebody will still be tasting next week.
+
+      Twelve travelers use this road. See if you can win every one of them.
+
+      == Monday morning, day 1 =====================================================
+      The pot holds 27.0 L of brothy stew, with room for 12.9 L more. The fire is at
+      a simmer (5d a day).
+
+      On the road today, wanting 10 bowls:
+        11 am  Wren the post-rider     fiery, says Gran's book
+         1 pm  Tansy the herbwife      herby, says Gran's book
+         2 pm  Pip the goose-girl      sweet, says Gran's book
+         6 pm  Yusra the spice trader  fiery, says Gran's book
+      Tomorrow you can count on Hob the carter, Lady Odile and Quill the tax clerk.
+
+      At the market, by the lot (you have 40d):
+        turnips    1.0 kg   1d cheap!     beans      1.0 kg   8d
+        cabbage    1.0 kg   4d            bones      1.0 kg  11d
+        potatoes   1.0 kg   7d            eel         500 g  13d
+        carrots    1.0 kg   9d            bacon       500 g  26d
+        onions     1.0 kg  10d            mutton     1.0 kg  33d
+        apples     1.0 kg  12d            thyme       100 g  12d
+        mushrooms   500 g  12d            pepper       50 g  15d
+        barley      500 g   6d            salt         50 g   4d scarce
+
+      This game won't be kept. To keep one, name a file when you start.
+      Try `buy 2 turnips`, `water 3`, `taste`, then `open`. `help` lists the rest.
+
+      """
+    expect run_command("--seed 7") == CommandResult { exit_code: 0, stdout: opening }
+  })
+}

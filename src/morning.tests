@@ -1,4 +1,7 @@
+import ./careless
+import ./game
 import ./guests { Guest }
+import ./plain_verdict { average }
 
 test "those who are promised for tomorrow are on the road tomorrow" (seed: u64) {
   var inn = Inn.new(seed)
@@ -8,4 +11,89 @@ test "those who are promised for tomorrow are on the road tomorrow" (seed: u64) 
   _ = inn.open()
   expect promised.size == 3
   expect promised.all(guest => inn.expected().has(guest))
+}
+
+fn one_line(text: Str) -> Text { text.words().list().join(" ") }
+
+// The page's three parts, about the pot, the road and the market, whatever the line breaks.
+fn parts(inn: Inn) -> List<Text> {
+  text = page(inn)
+  found = text.split_text("\n\n").map(part => one_line(part))
+  expect found.size == 3
+  found
+}
+
+fn liters(amount: Int) -> Text { "{amount / 1_000_000}.{amount / 100_000 % 10} L" }
+
+test "the morning page is true of the day, the pot and the wood" (seed: u64) {
+  set_time_limit(120s)
+  for before in careless.mornings(seed) {
+    var inn = copy before
+    evening = inn.open()
+    weekdays = ["Monday", "Tuesday", "Wednesday", "Thursday", "Friday", "Saturday", "Sunday"]
+    today = "{weekdays[(evening.day - 1) % 7]} morning, day {evening.day}"
+
+    stew = before.pot.stew
+    held = stew.water + stew.batches.sum(batch => batch.amount)
+    body = average(stew, batch => taste.character(batch.ingredient, batch.stage()).body)
+    steps = [12, 25, 40, 60].count(from => body >= from)
+    thickness = ["watery", "brothy", "hearty", "thick", "stodgy"][steps]
+    flames = match before.heat {
+      :embers => "down to embers (free)"
+      :simmer => "at a simmer ({evening.firewood}d a day)"
+      :boil => "at a rolling boil ({evening.firewood}d a day)"
+    }
+
+    expect one_line(parts(before)[0].replace("=", ""))
+      == "{today} The pot holds {liters(held)} of {thickness} stew, with room for "
+        + "{liters(40_000_000 - held)} more. The fire is {flames}."
+  }
+}
+
+test "the morning page lists those who then come, and the bowls that they want" (seed: u64) {
+  set_time_limit(120s)
+  for before in careless.mornings(seed) {
+    var inn = copy before
+    day = inn.open().service
+    came = day.visits.map(visit => visit.guest) + day.turned_away
+    rows = came.map(guest => {
+      "{words.clock(guest.hour)} {guest.label} {regulars.liking(before.book, guest)}"
+    })
+
+    news = parts(before)[1]
+    (today, promise) = news.cut_text(" Tomorrow you can count on ")
+    expect today
+      == "On the road today, wanting {came.sum(guest => guest.bowls)} bowls: {rows.join(" ")}"
+
+    promised = Guest.all.filter(guest => (promise else "").contains(guest.label))
+    expect promised.size == 3 and promised.all(guest => inn.expected().has(guest))
+  }
+}
+
+// The marks go by the price, so they don't rely on the offer's own word for its supply.
+test "the board marks what's half price as cheap, and what's double as scarce" (seed: u64) {
+  set_time_limit(120s)
+  for inn in careless.mornings(seed) {
+    stalls = market.offers(inn.seed, inn.day).map(offer => {
+      usual = (market.lot(offer.ingredient) else panic("it's for sale")).usual_price
+      mark = if offer.price == usual / 2 {
+        " cheap!"
+      } else if offer.price == 2 * usual {
+        " scarce"
+      } else {
+        ""
+      }
+
+      "{offer.ingredient.label} {words.weight(offer.amount)} {offer.price}d{mark}"
+    })
+
+    rows = List.filled_by(8, row => "{stalls[row]} {stalls[row + 8]}")
+    expect parts(inn)[2] == "At the market, by the lot (you have {inn.purse}d): {rows.join(" ")}"
+  }
+}
+
+test "the page that follows an evening is the next morning's" (seed: u64) {
+  var inn = Inn.new(seed)
+  reply = game.respond(edit inn, :open)
+  expect inn.day == 2 and reply.ends_with(page(inn))
 }
