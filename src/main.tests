@@ -331,3 +331,29 @@ test "the first morning" with scenarios {
     expect run_command("--seed 7") == CommandResult { exit_code: 0, stdout: opening }
   })
 }
+
+test "a line that's refused changes nothing" with scenarios {
+  with_game(() => {
+    // This leaves 10d, which won't pay for a boil.
+    _ = run_command("inn --seed 7", input: "boil\nbuy 2 pepper\n")
+    saved = read_file("inn") else panic("it was saved")
+    line = each(
+      "add water",
+      "add 0 water",
+      "buy water 13",
+      "add 3 waters",
+      "buy 13 turnips",
+      "buy 3 cabbages",
+      "buy cabs",
+      "buy stock",
+      "buy stocks",
+      "simmer down",
+      "embers 2",
+      "heat simmers",
+      "open",
+      "undo",
+    )
+    expect run_command("inn", input: "{line}\n").exit_code == 0
+    expect read_file("inn") == saved
+  })
+}
