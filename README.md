@@ -56,6 +56,7 @@ and stop short of the text that describes it.
 **Guests**
 - Three parties come, and one more for each 20 points of renown. Each is served or turned away, and
   none goes short while the pot can spare a bowl.
+- Renown starts at 20 and never passes 96, so seven parties are the most that come in play.
 - A bowl is raw once a twentieth of it is, and a favorite counts once 3% of it is that, tender.
 - A guest notices what they love or hate from a level of 15, finds it strong from 30, and minds a
   bowl that's two steps too thick or thin. Working out levels and thickness is only tested.

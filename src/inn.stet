@@ -24,6 +24,11 @@ pub type Inn {
   claim every method except [set_heat] { @heat == old @heat }
   claim every method { @seed == old @seed }
 
+  // Renown never passes 96 in play, so seven parties are the most that come.
+  claim every method {
+    if old @renown <= 96 { @renown <= 96 }
+  }
+
   // Until the doors open, no time passes, nothing is earned, and nothing leaves the pot.
   claim every method except [open] {
     @day == old @day
@@ -38,7 +43,11 @@ pub Inn is Json { is_saved = true }
 
 pub type Refusal = not_for_sale | no_room | too_dear(price: Size)
 
-pub fn Inn.new(seed: u64) -> Inn { Inn { seed, pot: Pot.inherited(), book: GuestBook.new() } }
+pub fn Inn.new(seed: u64) -> Inn {
+  claim result.renown == 20
+
+  Inn { seed, pot: Pot.inherited(), book: GuestBook.new() }
+}
 
 // What's bought goes straight into the pot.
 pub fn Inn.buy(edit self, ingredient: Ingredient, lots: Count) {

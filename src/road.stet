@@ -34,6 +34,9 @@ pub fn renown_after(renown: Renown, service: Service) -> Renown {
 
   claim if service.visits.all(visit => visit.verdict() == :disgusted) { result <= renown }
 
+  // Rounding keeps it short of the 100 that an eighth party would take.
+  claim if renown <= 96 { result <= 96 }
+
   opinions =
     service.visits.map(visit => 25 * Int(visit.verdict())) + service.turned_away.map(_ => 0)
   var now = renown
