@@ -44,6 +44,8 @@ and stop short of the text that describes it.
   tested.
 - An hour at a boil burns a thick stew, and at a simmer or a boil a stodgy or dry one. Nothing else
   does, and no burn is ever lost. How much of that same day's burning is in a bowl is only tested.
+- An ingredient is dated by the oldest day whose purchases still weigh a gram together, or else by
+  the oldest of all. Gathering what's left of each ingredient, and printing its row, is only tested.
 
 **Money**
 - A purchase costs the market's price for the day, and is refused only if it isn't for sale, won't
@@ -88,8 +90,9 @@ the burns are under ten billion. There's no checksum, so a changed digit may go 
   hundred-day games.
 - How far verdicts move renown, which travelers come, and reading commands.
 - All of the printed text, including that the prices on the board are the ones charged, that the
-  printed payments add up to the purse, that the forecast comes true, and that a guest names the
-  right day's cooking.
+  printed payments add up to the purse, and that a guest names the right day's cooking.
+- The forecast's figures, marks and warnings, and the morning page, are compared with the day that's
+  then played, in carelessly kept inns. The almanac's times are compared with a real pot.
 - That the program carries out each line once, and saves each move before showing it. Saving is
   tested against crashes, damaged files and two players at once.
 - Simple robot innkeepers show that care pays, and that every guest can be won.
