@@ -9,12 +9,14 @@ None.
 2. Boiling takes only water.
 3. What I put in stays in until it's served. Nothing can be picked back out.
 4. Everything goes from raw to tender to dissolved at its own pace, and never goes back.
-5. A guest judges the bowl in front of them by their own lasting tastes, and by nothing else.
+5. A guest judges the bowl in front of them by their own lasting tastes, and by nothing else. Money
+   can't sway a verdict: a host judges a bowl just as on any other day.
 6. My pot never empties, and never overflows.
 7. I pay the posted price, I get every penny that my guests pay, and I'm never in debt.
 8. A line that's refused changes nothing.
 9. What the forecast and the morning page tell me is true of the day that I then play.
 10. My saved inn still opens.
+11. Every feast that I pay for is either held once, on its day, or canceled for half of what I paid.
 
 ## Other rules that a player would notice
 - The game never ends, and an inn can't go under.
@@ -45,7 +47,20 @@ None.
   of that give most.
 - Renown follows recent verdicts, and a party that's turned away counts as disgusted. Three parties
   come each day, and one more for each 20 points. Rounding keeps renown from 5 to 96, so seven
-  parties are the most that come in play.
+  parties are the most that come in play, or eight with a feast.
+- A feast can be booked from two to seven days ahead, for a guest who has been served. A guest has
+  one booking at most, and so has a day. Today's feast doesn't take the same weekday next week.
+- A feast costs 30d, and 10d more for each keepsake on the mantel, paid at once. Canceling returns
+  half of what was paid, whatever the price is by then. It's too late on the day or the day before.
+- An `invite` is refused for the first of these: its wording, a guest who was never served, one who
+  is already booked, tomorrow, a day that's taken, and the price. The guest comes before the day, and
+  both are whole words.
+- The host comes once, at their usual hour, wanting three times their usual bowls. Nobody else's
+  coming changes. Parties of the same hour are served in the guest book's order, host or not.
+- A host may go short or hungry, with no refund. For renown a feast counts as three parties in a row,
+  even if it's turned away. A delight at a feast counts as three, and nobody gives a second keepsake.
+- `taste hob` gives the same warnings as `taste`, which are about the whole day. With a word that's
+  no guest's name, it's an unknown command.
 - Each day one ware is half price, rounded down, and one is double. The rest drift by up to a fifth.
   On the first day, the cheap one is turnips.
 - The guest book shows only what a guest loves until they've been served.
@@ -54,3 +69,5 @@ None.
 - A file that isn't a whole, playable inn is refused and left alone. If two runs share a file, the
   one that finds it changed stops without saving. Both exit with 1. `--seed` is ignored for a saved
   game.
+- A save lists bookings only while there are any, so one that has lost its whole list opens with
+  none, as an older save does. A booking that couldn't have been made counts as damage.
