@@ -8,11 +8,13 @@ import ./regulars
 import ./service { Visit }
 import ./words { paragraph }
 
-fn visit_note(visit: Visit, today: Size, turn: Size) -> Text {
+fn visit_note(visit: Visit, host: Guest?, today: Size, turn: Size) -> Text {
   guest = visit.guest
   bowls = visit.bowls.size
-  served = if bowls < guest.bowls { "only {bowls} of {guest.bowls}" } else { "{bowls}" }
-  paragraph("{words.clock(guest.hour)}: {guest.label}, {guest.party}")
+  wanted = guest.bowls_wanted(host)
+  served = if bowls < wanted { "only {bowls} of {wanted}" } else { "{bowls}" }
+  company = if host == guest { "at the head of a feast" } else { guest.party }
+  paragraph("{words.clock(guest.hour)}: {guest.label}, {company}")
     + paragraph("\"{comments.comment(guest, visit.bowls[0], today, turn)}\"", "    ")
     + "    {visit.verdict().name.upper_ascii()}: pays {visit.paid()}d for {served} bowls.\n"
 }
@@ -91,7 +93,10 @@ pub fn page(evening: Evening, inn: Inn) -> Text {
     ) + "\n"
   }
 
-  for turn, visit in evening.service.visits { text += visit_note(visit, evening.day, turn) + "\n" }
+  for turn, visit in evening.service.visits {
+    text += visit_note(visit, evening.service.host, evening.day, turn) + "\n"
+  }
+
   for guest in evening.service.turned_away {
     text += paragraph(
       "{words.clock(guest.hour)}: {guest.label} leaves hungry. You won't scrape the pot for anyone."

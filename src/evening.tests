@@ -94,11 +94,22 @@ test "a burnt pot, a hungry guest and a keepsake are all reported" {
 test "a party that goes short is reported by its first bowl, and pays for what it had" {
   var stewing = Pot.inherited()
   bowls: List<Stew> = [Stew { water: 400 * gram, batches: [] }, stewing.ladle()]
-  expect visit_note(Visit { guest: :brask, bowls }, 1, 0) == """
+  expect visit_note(Visit { guest: :brask, bowls }, none, 1, 0) == """
     5 pm: Sergeant Brask, with four recruits
         "Did the stew only pass by this water? It's so thin I can see the bottom
         of the bowl. I've been besieged, and ate better."
         DISGUSTED: pays 2d for only 2 of 5 bowls.
+
+    """
+}
+
+test "a host is at the head of a feast, and goes short of the feast's bowls" {
+  visit = Visit { guest: :brask, bowls: List.filled(9, Stew { water: 400 * gram, batches: [] }) }
+  expect visit_note(visit, :brask, 1, 0) == """
+    5 pm: Sergeant Brask, at the head of a feast
+        "Did the stew only pass by this water? It's so thin I can see the bottom
+        of the bowl. I've been besieged, and ate better."
+        DISGUSTED: pays 9d for only 9 of 15 bowls.
 
     """
 }

@@ -93,7 +93,7 @@ table best_source(flavor: Flavor) -> Ingredient {
 fn ahead(inn: Inn, guest: Guest) -> Stew {
   var trial = copy inn.pot
   if not inn.expected().has(guest) {
-    _ = service.run(edit trial, :simmer, inn.expected())
+    _ = service.run(edit trial, :simmer, inn.expected(), host: none)
     hearth.pass_the_night(edit trial)
     trial.pour(max(30 * liter - trial.stew.weight(), 0))
   }

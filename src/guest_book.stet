@@ -25,34 +25,44 @@ pub fn GuestBook.has_keepsake(self, guest: Guest) -> Bool {
 pub fn GuestBook.keepsakes(self) -> Size { Guest.all.count(guest => @has_keepsake(guest)) }
 
 // Returns whether the guest leaves their keepsake on this visit.
-pub fn GuestBook.sign(edit self, guest: Guest, opinion: Verdict) -> Bool {
+pub fn GuestBook.sign(edit self, guest: Guest, opinion: Verdict, host: Guest? = none) -> Bool {
   // A keepsake is given once, by a delighted guest, and is never taken back.
   claim result == (@has_keepsake(guest) and not (old self).has_keepsake(guest))
   claim if result { opinion == :delighted }
   claim every other: Guest { @delights(other) >= (old self).delights(other) }
 
-  // Each delight counts, up to the third, and only that guest's entry changes.
-  claim @entries.get(guest)
-    == min((old self).delights(guest) + if opinion == :delighted { 1 } else { 0 }, 3)
+  // Each delight counts, up to the third, and only that guest's entry changes. One at a feast is
+  // enough.
+  spec earned = if opinion != :delighted { 0 } else if host == guest { 3 } else { 1 }
+  claim @entries.get(guest) == min((old self).delights(guest) + earned, 3)
   claim every other: Guest {
     other == guest or @entries.get(other) == (old @entries).get(other)
   }
 
   counts = opinion == :delighted and not @has_keepsake(guest)
-  @entries[guest] = @delights(guest) + if counts { 1 } else { 0 }
+  gained = if counts { guest.counts_as(host) } else { 0 }
+  @entries[guest] = min(@delights(guest) + gained, delights_for_keepsake)
   counts and @has_keepsake(guest)
 }
 
-spec fn times_delighted(visits: [Visit], guest: Guest) -> Int {
-  visits.count(visit => visit.guest == guest and visit.verdict() == :delighted)
+// A delight at a feast counts as three.
+spec fn times_delighted(visits: [Visit], guest: Guest, host: Guest?) -> Int {
+  times = visits.count(visit => visit.guest == guest and visit.verdict() == :delighted)
+  if host == guest { 3 * times } else { times }
 }
 
 // Whether `now` is `was` with these visits written in, and `givers` are those who have just been
 // delighted for the third time.
-pub spec fn has_recorded(was: GuestBook, now: GuestBook, visits: [Visit], givers: [Guest]) -> Bool {
+pub spec fn has_recorded(
+  was: GuestBook,
+  now: GuestBook,
+  visits: [Visit],
+  host: Guest?,
+  givers: [Guest],
+) -> Bool {
   every guest: Guest {
     now.entries.has(guest) == (was.entries.has(guest) or visits.any(visit => visit.guest == guest))
-      and now.delights(guest) == min(was.delights(guest) + times_delighted(visits, guest), 3)
+      and now.delights(guest) == min(was.delights(guest) + times_delighted(visits, guest, host), 3)
       and givers.count(giver => giver == guest)
         == if was.delights(guest) < 3 and now.delights(guest) == 3 { 1 } else { 0 }
   }
@@ -67,16 +77,16 @@ pub spec fn are_newly_won(was: GuestBook, visits: [Visit], givers: [Guest]) -> B
 }
 
 // Returns those who left a keepsake.
-pub fn GuestBook.sign_all(edit self, visits: [Visit]) -> List<Guest> {
-  claim has_recorded(old self, self, visits, result)
+pub fn GuestBook.sign_all(edit self, visits: [Visit], host: Guest?) -> List<Guest> {
+  claim has_recorded(old self, self, visits, host, result)
   claim are_newly_won(old self, visits, result)
 
   var givers = List<Guest>()
   for at, visit in visits {
-    invariant has_recorded(old self, self, visits[..at], givers)
+    invariant has_recorded(old self, self, visits[..at], host, givers)
     invariant are_newly_won(old self, visits, givers)
 
-    if @sign(visit.guest, visit.verdict()) { givers.push(visit.guest) }
+    if @sign(visit.guest, visit.verdict(), host) { givers.push(visit.guest) }
   }
 
   givers
@@ -88,4 +98,14 @@ test "the third delight brings a keepsake, and the fourth doesn't" {
   expect opinions.map(opinion => book.sign(:hob, opinion))
     == [false, false, false, false, true, false]
   expect book.keepsakes() == 1
+}
+
+test "a delight at a feast wins the keepsake at once, and never a second" {
+  var book = GuestBook.new()
+  for _ in 0..each(0..3) { _ = book.sign(:hob, :delighted) }
+  expect not book.sign(:hob, :pleased, host: :hob)
+  expect not book.sign(:pip, :delighted, host: :hob)
+  expect book.sign(:hob, :delighted, host: :hob)
+  expect not book.sign(:hob, :delighted, host: :hob)
+  expect (book.delights(:hob), book.delights(:pip)) == (3, 1)
 }

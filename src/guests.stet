@@ -18,6 +18,19 @@ pub table Guest | label: Str               | hour: Size | bowls: Size | party: S
   fen           | "Fen the fiddler"        | 21         | 4           | "with the band"
 }
 
+// How many times over a guest's party counts, on a day when `host` is at the head of a feast.
+pub fn Guest.counts_as(self, host: Guest?) -> Size {
+  claim result == if host == self { 3 } else { 1 }
+
+  if host == self { 3 } else { 1 }
+}
+
+pub fn Guest.bowls_wanted(self, host: Guest?) -> Size {
+  claim result == if host == self { 3 * @bowls } else { @bowls }
+
+  @counts_as(host) * @bowls
+}
+
 pub data Tastes { loves: Flavor, hates: Flavor, thickness: Thickness, favorite: Ingredient }
 
 pub table tastes(guest: Guest) -> Tastes {

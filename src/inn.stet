@@ -150,18 +150,19 @@ pub fn Inn.open(edit self) -> Evening {
 
   // A keepsake comes at a guest's third delight, and at no other time.
   claim if succeeds {
-    guest_book.has_recorded(was.book, @book, result.service.visits, result.keepsakes_from)
-      and guest_book.are_newly_won(was.book, result.service.visits, result.keepsakes_from)
+    guest_book.has_recorded(
+      was.book, @book, result.service.visits, result.service.host, result.keepsakes_from,
+    ) and guest_book.are_newly_won(was.book, result.service.visits, result.keepsakes_from)
   }
 
   firewood = hearth.firewood(@heat)
   if firewood > @purse { fail Refusal.too_dear(firewood) }
 
-  served = service.run(edit @pot, @heat, @expected())
+  served = service.run(edit @pot, @heat, @expected(), host: none)
   left = copy @pot.stew
   day = @day
   renown_before = @renown
-  keepsakes_from = @book.sign_all(served.visits)
+  keepsakes_from = @book.sign_all(served.visits, served.host)
   @purse = @purse - firewood + served.takings()
   @renown = road.renown_after(@renown, served)
 

@@ -24,7 +24,7 @@ pub fn travelers(seed: u64, day: Size, renown: Renown) -> List<Guest> {
 }
 
 // Each party's word moves the inn's name a tenth of the way to what they thought of it. Those who
-// were turned away speak as badly as the disgusted.
+// were turned away speak as badly as the disgusted, and a feast speaks three times in a row.
 pub fn renown_after(renown: Renown, service: Service) -> Renown {
   // Delighting everyone never harms an inn's name, and disgusting everyone never helps it.
   claim if service.turned_away.is_empty()
@@ -37,9 +37,12 @@ pub fn renown_after(renown: Renown, service: Service) -> Renown {
   // Rounding keeps it short of the 100 that an eighth party would take.
   claim if renown <= 96 { result <= 96 }
 
-  opinions =
-    service.visits.map(visit => 25 * Int(visit.verdict())) + service.turned_away.map(_ => 0)
+  opinions = service.visits.map(visit => (visit.guest, 25 * Int(visit.verdict())))
+    + service.turned_away.map(guest => (guest, 0))
   var now = renown
-  for opinion in opinions { now = (9 * now + opinion + 5) / 10 }
+  for (guest, opinion) in opinions {
+    for _ in 0..guest.counts_as(service.host) { now = (9 * now + opinion + 5) / 10 }
+  }
+
   now
 }

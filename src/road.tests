@@ -14,7 +14,7 @@ test "a better name draws more parties" {
 
 test "a decent bowl builds a name, and an empty one costs it" {
   var stewing = Pot.inherited()
-  fed = service.run(edit stewing, :simmer, [:pip])
+  fed = service.run(edit stewing, :simmer, [:pip], host: none)
   expect renown_after(20, fed) > 20
   expect renown_after(20, Service { turned_away: [:pip] }) == 18
 }
@@ -47,4 +47,17 @@ test "the latest verdict counts for most" {
 test "a party that's turned away counts as disgusted" (renown: Renown) {
   expect renown_after(renown, Service { turned_away: [:hob, :fen] })
     == renown_after(renown, Service { visits: [pip_leaves(:disgusted), pip_leaves(:disgusted)] })
+}
+
+test "a feast counts as three parties in a row" (renown: Renown) {
+  pip = pip_leaves(each(Verdict.all))
+  (before, after) = (Visit { ..pip, guest: :hob }, Visit { ..pip, guest: :fen })
+  expect renown_after(renown, Service { host: :pip, visits: [before, pip, after] })
+    == renown_after(renown, Service { visits: [before, pip, pip, pip, after] })
+}
+
+test "so does a feast that's turned away" (renown: Renown) {
+  visits: List<Visit> = [pip_leaves(:delighted)]
+  expect renown_after(renown, Service { host: :brask, visits, turned_away: [:brask, :fen] })
+    == renown_after(renown, Service { visits, turned_away: [:brask, :brask, :brask, :fen] })
 }

@@ -33,6 +33,7 @@ pub fn Visit.paid(self) -> Size {
 }
 
 pub data Service {
+  host: Guest? = none,  // who was at the head of a feast, whether or not they were served
   visits: List<Visit> = [],
   turned_away: List<Guest> = [],
   caught_at: Size? = none,  // the hour at which the stew first burned
@@ -61,8 +62,8 @@ spec fn is_spent(stew: Stew) -> Bool { weight_of(stew) < dregs + bowl_size }
 // Whether nobody got more than they asked for, or got less while the pot could spare a bowl.
 pub spec fn fed_all_it_could(service: Service, left: Stew) -> Bool {
   (service.turned_away.is_empty() or is_spent(left)) and every visit in service.visits {
-    visit.bowls.size <= visit.guest.bowls
-      and (visit.bowls.size == visit.guest.bowls or is_spent(left))
+    wanted = visit.guest.bowls_wanted(service.host)
+    visit.bowls.size <= wanted and (visit.bowls.size == wanted or is_spent(left))
   }
 }
 
@@ -176,11 +177,12 @@ fn Service.receive(edit self, guest: Guest, edit pot: Pot) {
       == amount_of(old pot.stew.batches, ingredient) + amount_served(old @visits, ingredient)
   }
 
-  bowls = ladle_for(edit pot, guest.bowls)
+  bowls = ladle_for(edit pot, guest.bowls_wanted(@host))
   if bowls.is_empty() { @turned_away.push(guest) } else { @visits.push(Visit { guest, bowls }) }
 }
 
-pub fn run(edit pot: Pot, heat: Heat, expected: [Guest]) -> Service {
+// If there's a `host`, they're one of the `expected`.
+pub fn run(edit pot: Pot, heat: Heat, expected: [Guest], host: Guest?) -> Service {
   // Whatever isn't in the pot at closing time went out in someone's bowl.
   claim is_accounted_for(old pot.stew, pot.stew, result.visits)
 
@@ -194,9 +196,9 @@ pub fn run(edit pot: Pot, heat: Heat, expected: [Guest]) -> Service {
 
   // Everyone who comes is fed, for as long as the pot can spare a bowl.
   claim saw_everyone(result, expected)
-  claim fed_all_it_could(result, pot.stew)
+  claim fed_all_it_could(result, pot.stew) and result.host == host
 
-  var service = Service {}
+  var service = Service { host }
   for hour in hearth.dawn..hearth.closing_time {
     invariant is_accounted_for(old pot.stew, pot.stew, service.visits)
     invariant has_served(old pot.stew, pot.stew, heat, hour - hearth.dawn, service.visits)

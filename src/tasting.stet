@@ -51,7 +51,7 @@ fn warnings(trial: Service) -> List<Text> {
   }
 
   if not trial.turned_away.is_empty()
-      or trial.visits.any(visit => visit.bowls.size < visit.guest.bowls) {
+      or trial.visits.any(visit => visit.bowls.size < visit.guest.bowls_wanted(trial.host)) {
     found.push("There won't be enough to go round.")
   }
 
@@ -61,7 +61,7 @@ fn warnings(trial: Service) -> List<Text> {
 // Tries the day on a copy of the pot, so the forecast is exact.
 pub fn page(inn: Inn) -> Text {
   var trial_pot = copy inn.pot
-  trial = service.run(edit trial_pot, inn.heat, inn.expected())
+  trial = service.run(edit trial_pot, inn.heat, inn.expected(), host: none)
   hearth.pass_the_night(edit trial_pot)
 
   var samples: List<Sample> = [Sample { title: "now", stew: inn.pot.stew }]

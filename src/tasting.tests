@@ -31,8 +31,16 @@ test "tomorrow's column is what the player finds tomorrow" (seed: u64) {
 test "the forecast warns if a party will go short, though nobody is turned away" {
   var stewing = Pot.inherited()
   while stewing.bowls_left() > 4 { _ = stewing.ladle() }
-  trial = service.run(edit stewing, :embers, [:brask])
+  trial = service.run(edit stewing, :embers, [:brask], host: none)
   expect trial.turned_away.is_empty()
+  expect warnings(trial) == ["There won't be enough to go round."]
+}
+
+test "the forecast warns if a host will get their usual bowls, but not a feast's" {
+  var stewing = Pot.inherited()
+  while stewing.bowls_left() > 12 { _ = stewing.ladle() }
+  trial = service.run(edit stewing, :embers, [:brask], host: :brask)
+  expect trial.visits[0].bowls.size == 11
   expect warnings(trial) == ["There won't be enough to go round."]
 }
 
