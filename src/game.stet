@@ -44,6 +44,10 @@ fn refusal_line(inn: Inn, refusal: Refusal) -> Text {
     :not_for_sale => "There's no more of that to be had, at any price."
     :no_room => "It won't fit. There's room for {words.volume(inn.pot.room())} more."
     :too_dear(price) => "That comes to {price}d, and you have {inn.purse}d."
+    :never_served(guest) => "You've never served {guest.label}."
+    :already_booked(guest) => "{guest.label} already has a feast booked."
+    :too_soon => "Nobody can get up a feast by tomorrow."
+    :day_taken(weekday) => "{weekday.label} is already taken."
   })
 }
 

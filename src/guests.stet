@@ -20,8 +20,6 @@ pub table Guest | label: Str               | hour: Size | bowls: Size | party: S
 
 // How many times over a guest's party counts, on a day when `host` is at the head of a feast.
 pub fn Guest.counts_as(self, host: Guest?) -> Size {
-  claim result == if host == self { 3 } else { 1 }
-
   if host == self { 3 } else { 1 }
 }
 

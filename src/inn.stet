@@ -1,5 +1,7 @@
 // The state of a game, and all that the player can do to it.
+import format { Flat }
 import json { Json }
+import ./diary { Diary, Feast }
 import ./guest_book { GuestBook }
 import ./guests { Guest }
 import ./hearth
@@ -8,6 +10,7 @@ import ./pantry { Ingredient }
 import ./pot { Batch, Heat, Pot, Stew, has_stewed, liter, unfinished }
 import ./road { Renown }
 import ./service { Service }
+import ./week { Weekday }
 
 pub type Count = Int where it >= 1
 
@@ -19,12 +22,17 @@ pub type Inn {
   pub readonly heat: Heat = :simmer,
   pub readonly pot: Pot,
   pub readonly book: GuestBook,
+  diary: Flat<Diary> = Flat(Diary.new()),  // It's flat so that an empty one adds nothing to a save.
 }
+  // No feast is ever passed over, and only inviting books one. Only its day takes it away.
+  claim every feast in @diary.value.feasts { @day <= feast.day <= @day + 7 }
+  claim every method except [invite, open] { @feasts() == (old self).feasts() }
+
   // The heat stays as it was set until it's changed, and prices and travelers can't be redrawn.
   claim every method except [set_heat] { @heat == old @heat }
   claim every method { @seed == old @seed }
 
-  // Renown never passes 96 in play, so seven parties are the most that come.
+  // Renown never passes 96 in play, so seven parties are the most that come, besides a host.
   claim every method {
     if old @renown <= 96 { @renown <= 96 }
   }
@@ -41,7 +49,14 @@ pub type Inn {
 
 pub Inn is Json { is_saved = true }
 
-pub type Refusal = not_for_sale | no_room | too_dear(price: Size)
+pub type Refusal =
+  | not_for_sale
+  | no_room
+  | too_dear(price: Size)
+  | never_served(Guest)
+  | already_booked(Guest)
+  | too_soon
+  | day_taken(Weekday)
 
 pub fn Inn.new(seed: u64) -> Inn {
   claim result.renown == 20
@@ -94,11 +109,56 @@ pub fn Inn.set_heat(edit self, heat: Heat) {
   @heat = heat
 }
 
-pub fn Inn.expected(self) -> List<Guest> {
-  // Three parties come each day, and one more for each 20 points of renown.
-  claim result.size == 3 + @renown / 20
+pub fn Inn.feasts(self) -> [Feast] { @diary.value.feasts }
+pub fn Inn.host_on(self, day: Size) -> Guest? { @diary.value.host_on(day) }
+pub fn Inn.feast_price(self) -> Size { diary.price(@book.keepsakes()) }
 
-  road.travelers(@seed, @day, @renown)
+pub fn Inn.invite(edit self, host: Guest, weekday: Weekday) -> Feast {
+  spec was = old self
+  spec wanted = week.next(weekday, was.day)
+  spec cost = 30 + 10 * Guest.all.count(guest => was.book.delights(guest) == 3)
+  claim if fails { identical(self, was) }
+
+  // It's refused for these reasons, and no others.
+  claim succeeds
+    == (was.book.entries.has(host)
+      and was.feasts().all(feast => feast.host != host and feast.day != wanted)
+      and wanted > was.day + 1
+      and cost <= was.purse)
+
+  // The player pays the price, and that's what is written down. Nothing else changes.
+  claim if succeeds {
+    result == Feast { host, day: wanted, paid: cost }
+      and @feasts() == was.feasts() + [result]
+      and identical(self, Inn { ..was, purse: was.purse - cost, diary: @diary })
+  }
+
+  day = week.next(weekday, @day)
+  price = @feast_price()
+  if not @book.entries.has(host) { fail Refusal.never_served(host) }
+  if @diary.value.feast_of(host) is not none { fail Refusal.already_booked(host) }
+  if day == @day + 1 { fail Refusal.too_soon }
+  if @host_on(day) is not none { fail Refusal.day_taken(weekday) }
+  if price > @purse { fail Refusal.too_dear(price) }
+
+  feast = Feast { host, day, paid: price }
+  @purse -= price
+  @diary.value.write(feast)
+  feast
+}
+
+pub fn Inn.expected(self) -> List<Guest> {
+  // Three parties come each day, and one more for each 20 points of renown. A host who isn't one of
+  // them is an extra, and changes nobody else's plans.
+  spec travelers = road.travelers(@seed, @day, @renown)
+  spec is_extra = @host_on(@day) is some(host) and not travelers.has(host)
+  claim result.size == 3 + @renown / 20 + if is_extra { 1 } else { 0 }
+  claim every guest: Guest {
+    result.count(each => each == guest)
+      == if @host_on(@day) == guest { 1 } else { travelers.count(each => each == guest) }
+  }
+
+  road.with_host(road.travelers(@seed, @day, @renown), @host_on(@day))
 }
 
 // What there is to tell at the close of a day. `left` is the pot at closing time, with an entry for
@@ -132,6 +192,19 @@ pub fn Inn.open(edit self) -> Evening {
       and service.fed_all_it_could(result.service, result.left)
   }
 
+  // Today's feast is held once, and is then struck out. No other is held or lost.
+  claim if succeeds {
+    every guest: Guest {
+      is_host = was.feasts().any(feast => feast.host == guest and feast.day == was.day)
+      (result.service.host == guest) == is_host
+        and if is_host { service.times_seen(result.service, guest) == 1 }
+    }
+  }
+
+  claim if succeeds {
+    @feasts() == was.feasts().filter(feast => feast.day != was.day)
+  }
+
   // The only way out of the pot is in a guest's bowl.
   claim if succeeds {
     service.is_accounted_for(was.pot.stew, result.left, result.service.visits)
@@ -158,7 +231,7 @@ pub fn Inn.open(edit self) -> Evening {
   firewood = hearth.firewood(@heat)
   if firewood > @purse { fail Refusal.too_dear(firewood) }
 
-  served = service.run(edit @pot, @heat, @expected(), host: none)
+  served = service.run(edit @pot, @heat, @expected(), @host_on(@day))
   left = copy @pot.stew
   day = @day
   renown_before = @renown
@@ -168,6 +241,7 @@ pub fn Inn.open(edit self) -> Evening {
 
   @pot.forget_finished()
   hearth.pass_the_night(edit @pot)
+  @diary.value.strike_out(@day)
   @day += 1
   Evening { day, service: served, firewood, renown_before, left, keepsakes_from }
 }

@@ -114,3 +114,60 @@ test "a careless hundred days go as the plain version says" (seed: u64) {
     expect inn.pot == plain
   }
 }
+
+// It's Wednesday, day 10. Everyone but Marl has been served, and Pip has left her keepsake.
+fn well_known(seed: u64, purse: Size) -> Inn {
+  var book = GuestBook.new()
+  for guest in Guest.all.filter(each => each != :marl) { _ = book.sign(guest, :content) }
+  for _ in 0..3 { _ = book.sign(:pip, :delighted) }
+  Inn { seed, day: 10, purse, pot: Pot.inherited(), book }
+}
+
+test "a feast is paid for at once, and today's weekday means next week's" {
+  var inn = well_known(7, purse: 80)
+  expect inn.invite(:hob, :wednesday) == Feast { host: :hob, day: 17, paid: 40 }
+  expect inn.invite(:pip, :friday) == Feast { host: :pip, day: 12, paid: 40 }
+  expect inn.purse == 0
+}
+
+test "an invitation gets the first refusal that applies, and changes nothing" {
+  var inn = well_known(7, purse: 79)
+  _ = inn.invite(:hob, :friday)
+  before = copy inn
+  expect inn.invite(:marl, each(Weekday.all)) fails :never_served(:marl)
+  expect inn.invite(:hob, each(Weekday.all)) fails :already_booked(:hob)
+  expect inn.invite(:fen, :thursday) fails :too_soon
+  expect inn.invite(:fen, :friday) fails :day_taken(:friday)
+  expect inn.invite(:fen, :monday) fails :too_dear(40)
+  expect inn == before
+}
+
+test "tomorrow is too soon, even if it's taken, and today's feast leaves next week's day free" {
+  var inn = well_known(7, purse: 200)
+  _ = inn.invite(:hob, :friday)
+  _ = inn.open()
+  expect inn.invite(:fen, :friday) fails :too_soon
+  _ = inn.open()
+  expect inn.invite(:hob, :monday) fails :already_booked(:hob)
+  expect inn.invite(:fen, :friday).day == 19
+  expect inn.open().service.host == :hob
+  expect inn.feasts().map(feast => feast.host) == [:fen]
+}
+
+test "a host comes once, in the guest book's order, and nobody else's day changes" (seed: u64) {
+  host = each(Guest.all.filter(guest => guest != :marl))
+  var feasting = well_known(seed, purse: 100), plain = well_known(seed, purse: 100)
+  _ = feasting.invite(host, :friday)
+  for _ in 0..2 { expect feasting.open().service == plain.open().service }
+
+  usual = plain.expected()
+  expect feasting.expected() == Guest.all.filter(guest => guest == host or usual.has(guest))
+}
+
+test "a feast can make an eighth party" {
+  var inn = well_known(7, purse: 100)
+  host = Guest.all.first_where(guest => guest != :marl and not road.travelers(7, 12, 96).has(guest))
+  _ = inn.invite(host else panic("five stay at home"), :friday)
+  inn = Inn { ..inn, day: 12, renown: 96 }
+  expect inn.open().service.visits.size == 8
+}

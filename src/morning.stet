@@ -56,12 +56,14 @@ pub fn market_board(inn: Inn) -> Text {
 
 fn road_news(inn: Inn) -> Text {
   expected = inn.expected()
-  var news = "On the road today, wanting {expected.sum(guest => guest.bowls)} bowls:\n"
+  bowls = expected.sum(guest => guest.bowls_wanted(inn.host_on(inn.day)))
+  var news = "On the road today, wanting {bowls} bowls:\n"
   for guest in expected {
     news += "  {words.clock(guest.hour).pad_start(5)}  {guest.label.pad_end(24)}{regulars.liking(inn.book, guest)}\n"
   }
 
-  tomorrow = road.sure_to_come(inn.seed, inn.day + 1).map(guest => "{guest.label}")
+  promised = road.with_host(road.sure_to_come(inn.seed, inn.day + 1), inn.host_on(inn.day + 1))
+  tomorrow = promised.map(guest => "{guest.label}")
   news + paragraph("Tomorrow you can count on {words.listed(tomorrow)}.")
 }
 

@@ -23,6 +23,17 @@ pub fn travelers(seed: u64, day: Size, renown: Renown) -> List<Guest> {
   first_parties(seed, day, sure_parties + renown / 20)
 }
 
+// The host joins those on the road, or comes just once if they were on it anyway.
+pub fn with_host(parties: [Guest], host: Guest?) -> List<Guest> {
+  claim every guest: Guest {
+    result.count(each => each == guest)
+      == if host == guest { 1 } else { parties.count(each => each == guest) }
+  }
+
+  guest = host else return copy parties
+  (parties.filter(each => each != guest) + [guest]).sorted_by(each => Int(each))
+}
+
 // Each party's word moves the inn's name a tenth of the way to what they thought of it. Those who
 // were turned away speak as badly as the disgusted, and a feast speaks three times in a row.
 pub fn renown_after(renown: Renown, service: Service) -> Renown {

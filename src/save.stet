@@ -1,6 +1,7 @@
 // Keeps a game in a file between runs.
 import io
 import json
+import ./diary { Feast }
 import ./inn { Inn }
 
 pub table Problem | message: LogLine {
@@ -11,14 +12,22 @@ pub table Problem | message: LogLine {
 // No game is played for long enough to count this high, and the sums rely on that.
 const beyond_any_game = 10_000_000_000
 
+// The types check a booking's day. Keepsakes stay, so it cost today's price or an earlier one.
+fn could_be_booked(feast: Feast, inn: Inn) -> Bool {
+  prices = List.filled_by(inn.book.keepsakes() + 1, keepsakes => diary.price(keepsakes))
+  inn.book.entries.has(feast.host) and prices.has(feast.paid)
+}
+
 fn could_be_played(inn: Inn) -> Bool {
   1 <= inn.day < beyond_any_game
     and inn.purse < beyond_any_game
     and inn.pot.stew.batches.all(batch => batch.day <= inn.day and batch.scorched < beyond_any_game)
+    and inn.feasts().all(feast => could_be_booked(feast, inn))
 }
 
-// Decoding fills in a missing field with a new game's value, but every field is always saved. One
-// that's added to a saved type will need an exception here, since older files won't have it.
+// Decoding fills in a missing field with a new game's value, but every field is always saved,
+// except for an empty list of feasts. Older files won't have a field that's added to a saved type,
+// so it has to be left out in the same way, or have an exception here.
 fn is_complete(saved: [u8], inn: Inn) -> Bool {
   json.equals(saved.strip_prefix("\u{feff}") else saved, json.encode(inn))
 }

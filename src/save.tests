@@ -55,3 +55,47 @@ test "a saved game that has lost any field is refused" {
     expect decode(saved) fails :damaged
   }
 }
+
+// The same inn with two bookings, as it has to be written and read from now on.
+const feast_sample = sample.replace(
+  "]]}}",
+  `]]},"feasts":[{"host":"hob","day":11,"paid":30},{"host":"pip","day":6,"paid":30}]}`,
+)
+
+test "an older save has no bookings, and a newer one keeps them" {
+  var inn = decode(sample)
+  expect inn.feasts().is_empty()
+  _ = inn.invite(:hob, :thursday)
+  _ = inn.invite(:pip, :saturday)
+  saved = feast_sample.replace(`"purse":107`, `"purse":47`)
+  expect json.encode(inn) == saved
+  expect decode(saved) == inn
+}
+
+test "a booking that couldn't have been made is refused" {
+  (good, bad) = each(
+    (`"day":6`, `"day":3`),
+    (`"day":6`, `"day":11`),
+    (`"day":11`, `"day":12`),
+    (`"day":11`, `"day":72057594037927936`),
+    (`"host":"pip"`, `"host":"hob"`),
+    (`"host":"pip"`, `"host":"marl"`),
+    (`"host":"pip"`, `"host":"gran"`),
+    (`"paid":30`, `"paid":20`),
+    (`"paid":30`, `"paid":31`),
+    (`"paid":30`, `"paid":40`),
+    (`"paid":30`, `"paid":30,"bowls":9`),
+    (`"feasts"`, `"feast"`),
+    (`"feasts"`, `"diary":1,"feasts"`),
+    (`,"paid":30`, ""),
+    (`,"day":6`, ""),
+    (`"host":"pip",`, ""),
+    (`"purse":107,`, ""),
+  )
+  expect decode(feast_sample.replace(good, bad)) fails :damaged
+}
+
+test "a booking is read on its own day, and after the price has risen" {
+  risen = feast_sample.replace(`["fen",0]`, `["fen",3]`).replace(`6,"paid":30`, `4,"paid":40`)
+  expect decode(risen).feasts().map(feast => (feast.day, feast.paid)) == [(11, 30), (4, 40)]
+}

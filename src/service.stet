@@ -45,7 +45,7 @@ pub fn Service.takings(self) -> Size {
   @visits.sum(visit => visit.paid())
 }
 
-spec fn times_seen(service: Service, guest: Guest) -> Int {
+pub spec fn times_seen(service: Service, guest: Guest) -> Int {
   service.visits.count(visit => visit.guest == guest)
     + service.turned_away.count(each => each == guest)
 }

@@ -61,7 +61,7 @@ fn warnings(trial: Service) -> List<Text> {
 // Tries the day on a copy of the pot, so the forecast is exact.
 pub fn page(inn: Inn) -> Text {
   var trial_pot = copy inn.pot
-  trial = service.run(edit trial_pot, inn.heat, inn.expected(), host: none)
+  trial = service.run(edit trial_pot, inn.heat, inn.expected(), inn.host_on(inn.day))
   hearth.pass_the_night(edit trial_pot)
 
   var samples: List<Sample> = [Sample { title: "now", stew: inn.pot.stew }]

@@ -1,6 +1,7 @@
 // Amounts, days and paragraphs, as the player reads them.
 import unicode/wrapping
 import ./pot { gram, kilogram }
+import ./week
 
 pub const page_width = 78
 
@@ -19,11 +20,7 @@ fn tenths(amount: Int) -> Text { "{amount / kilogram}.{amount % kilogram * 10 / 
 expect [0, 999, 1000, 999_999, 2_490_000].map(amount => weight(amount))
   == ["nothing", "a trace", "1 g", "999 g", "2.4 kg"]
 
-const weekdays: List<Text> = [
-  "Sunday", "Monday", "Tuesday", "Wednesday", "Thursday", "Friday", "Saturday",
-]
-
-pub fn weekday(day: Size) -> Text { weekdays[day % 7] }
+pub fn weekday(day: Size) -> Text { week.weekday_of(day).label }
 
 pub fn clock(hour: Size) -> Text {
   if hour == 12 { return "noon" }
