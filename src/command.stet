@@ -1,17 +1,21 @@
 // Reads what the player types.
+import ./guests { Guest }
 import ./inn { Count }
 import ./market
 import ./pantry { Ingredient }
 import ./pot { Heat }
+import ./week { Weekday }
 
 pub type Command =
   | buy(Ingredient, lots: Count)
   | water(liters: Count)
   | heat(Heat)
+  | invite(Guest, Weekday)
   | open
   | taste
   | almanac
   | guests
+  | feasts
   | market
   | pot
   | help
@@ -23,6 +27,7 @@ pub table Mistake    | message: Str {
   bad_buy            | "Say how many lots of what, as in `buy 2 turnips`."
   bad_water          | "Say how many whole liters, as in `water 5`."
   bad_heat           | "Say `heat embers`, `heat simmer` or `heat boil`."
+  bad_invite         | "Say who and which day, as in `invite hob friday`."
   picking_out        | "Gran's one rule: what goes in the pot comes out by the ladle, or not at all."
 }
 
@@ -56,6 +61,12 @@ fn parse_purchase(words: [Str]) -> Command {
   }
 }
 
+fn parse_invitation(words: [Str]) -> Command {
+  [name, day] = words else fail Mistake.bad_invite
+  host = Guest.from_name(name) else fail Mistake.bad_invite
+  :invite(host, Weekday.from_name(day) else fail Mistake.bad_invite)
+}
+
 // Returns none for a blank line.
 pub fn parse(line: Str) -> Command? {
   lowered = line.lower_ascii()
@@ -67,10 +78,12 @@ pub fn parse(line: Str) -> Command? {
     ["heat", name] => :heat(Heat.from_name(name) else fail Mistake.bad_heat)
     ["heat", ..] => fail Mistake.bad_heat
     [name] if Heat.from_name(name) is some(heat) => :heat(heat)
+    ["invite", ..] => parse_invitation(words[1..])
     ["open"] => :open
     ["taste"] => :taste
     ["almanac"] => :almanac
     ["guests"] => :guests
+    ["feasts"] => :feasts
     ["market"] => :market
     ["pot"] => :pot
     ["help" | "?"] => :help

@@ -112,3 +112,31 @@ test "water with a missing or bad amount gets the same answer, however it's orde
   line = each("water {amount}", "{verb} water {amount}", "{verb} {amount} water")
   expect parse(line) fails :bad_water
 }
+
+test "any guest can be invited for any weekday, in capitals too" {
+  (guest, weekday) = (each(Guest.all), each(Weekday.all))
+  line = "invite {guest.name} {weekday.label}"
+  expect parse(each(line, line.upper_ascii())) == :invite(guest, weekday)
+}
+
+test "an invitation takes a whole name and then a whole weekday" {
+  rest = each(
+    "",
+    "hob",
+    "friday",
+    "gran friday",
+    "hob fri",
+    "ans friday",
+    "hobs friday",
+    "hob fridays",
+    "friday hob",
+    "hob 5",
+    "hob tomorrow",
+    "hob on friday",
+    "hob friday noon",
+  )
+  expect parse("invite {rest}") fails :bad_invite
+}
+
+expect parse("Feasts") == :feasts
+expect parse("feasts friday") fails :unknown_command

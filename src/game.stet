@@ -2,11 +2,13 @@
 import ./almanac
 import ./command { Command }
 import ./evening
+import ./guests { Guest }
 import ./inn { Count, Inn, Refusal }
 import ./morning
 import ./pantry { Ingredient }
 import ./regulars
 import ./tasting
+import ./week { Weekday }
 import ./words { paragraph }
 
 pub const welcome = """
@@ -34,6 +36,11 @@ const help = """
   pot             list what's in the pot
   almanac         Gran's notes on what each ingredient does, and when
   guests          the guest book: who likes what, and their keepsakes
+  invite hob friday
+                  pay for a feast, two to seven days ahead, for a guest you've
+                  served. It's three parties' worth of bowls and renown, and
+                  one delight wins the keepsake
+  feasts          the feasts that are booked, and what another would cost
   market          see today's prices again
   quit            bank the fire and stop playing
 
@@ -62,6 +69,19 @@ fn buy(edit inn: Inn, ingredient: Ingredient, lots: Count) -> Text {
     + morning.wood_warning(inn)
 }
 
+fn invite(edit inn: Inn, host: Guest, weekday: Weekday) -> Text {
+  feast = inn.invite(host, weekday) catch refusal { return refusal_line(inn, refusal) }
+  paragraph(
+    "{host.label} will feast here on {words.weekday(feast.day)}, day {feast.day}, wanting "
+      + "{host.bowls_wanted(host)} bowls. That's {feast.paid}d, and you have {inn.purse}d."
+  ) + morning.wood_warning(inn)
+}
+
+fn feasts(inn: Inn) -> Text {
+  booked = if inn.feasts().is_empty() { "No feast is booked.\n" } else { morning.bookings(inn) }
+  "{booked}A feast costs {inn.feast_price()}d.\n"
+}
+
 fn open(edit inn: Inn) -> Text {
   closed = inn.open() catch _ { return morning.wood_warning(inn) }
   evening.page(closed, inn) + morning.page(inn)
@@ -73,8 +93,9 @@ fn after_command(take inn: Inn, command: Command) -> Inn {
     :buy(ingredient, lots) => inn.buy(ingredient, lots) catch _ {}
     :water(liters) => inn.add_water(liters) catch _ {}
     :heat(heat) => inn.set_heat(heat)
+    :invite(host, weekday) => _ = inn.invite(host, weekday) catch _ { return inn }
     :open => _ = inn.open() catch _ { return inn }
-    :taste | :almanac | :guests | :market | :pot | :help | :quit => {}
+    :taste | :almanac | :guests | :feasts | :market | :pot | :help | :quit => {}
   }
 
   inn
@@ -83,7 +104,10 @@ fn after_command(take inn: Inn, command: Command) -> Inn {
 // The reply is whole lines.
 pub fn respond(edit inn: Inn, command: Command) -> Text {
   // Looking at something changes nothing, and a move does what was asked and no more.
-  claim if command is not :buy(_, _) | :water(_) | :heat(_) | :open { identical(inn, old inn) }
+  claim if command is not :buy(_, _) | :water(_) | :heat(_) | :invite(_, _) | :open {
+    identical(inn, old inn)
+  }
+
   claim identical(inn, after_command(old inn, command))
 
   match command {
@@ -96,10 +120,12 @@ pub fn respond(edit inn: Inn, command: Command) -> Text {
       inn.set_heat(heat)
       paragraph(morning.fire_line(heat)) + morning.wood_warning(inn)
     }
+    :invite(host, weekday) => invite(edit inn, host, weekday)
     :open => open(edit inn)
     :taste => tasting.page(inn) + morning.wood_warning(inn)
     :almanac => almanac.page()
     :guests => regulars.page(inn.book)
+    :feasts => feasts(inn)
     :market => morning.market_board(inn)
     :pot => evening.survivors(inn.pot.stew)
     :help => help

@@ -24,6 +24,7 @@ Options is cli.Cli { file as "FILE", seed as "--seed N" }
 claim never uses Inn.buy except [game.respond]
 claim never uses Inn.add_water except [game.respond]
 claim never uses Inn.set_heat except [game.respond]
+claim never uses Inn.invite except [game.respond]
 claim never uses Inn.open except [game.respond]
 
 // The program makes up no commands of its own.

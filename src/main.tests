@@ -351,9 +351,49 @@ test "a line that's refused changes nothing" with scenarios {
       "embers 2",
       "heat simmers",
       "open",
+      "invite hob",
+      "invite hob friday",
       "undo",
     )
     expect run_command("inn", input: "{line}\n").exit_code == 0
     expect read_file("inn") == saved
+  })
+}
+
+// What a saved game prints after its opening page, in reply to this input.
+fn carry_on(input: Str) -> Text {
+  run = run_command("inn --seed 7", input: input)
+  expect run.exit_code == 0 and run.stderr == ""
+  run.stdout.cut_text(game.hint).1 else panic("the hint comes first")
+}
+
+test "a guest who has been served can be invited, and the booking is kept" with scenarios {
+  with_game(() => {
+    expect carry_on("feasts\ninvite pip thursday\n") == """
+      No feast is booked.
+      A feast costs 30d.
+      You've never served Pip the goose-girl.
+
+      """
+    _ = carry_on("water 3\nopen\n")
+    expect carry_on("invite pip wednesday\ninvite pip thursday\n") == """
+      Nobody can get up a feast by tomorrow.
+      Pip the goose-girl will feast here on Thursday, day 4, wanting 9 bowls. That's
+      30d, and you have 32d.
+
+      """
+    expect carry_on("feasts\n") == """
+      Feasts booked:
+        Thursday   Pip the goose-girl      sweet, hearty, carrots; not herby
+      A feast costs 30d.
+
+      """
+    expect run_command("inn").stdout.contains("""
+      Tomorrow you can count on Wren the post-rider, Lady Odile and Fen the fiddler.
+      Feasts booked:
+        Thursday   Pip the goose-girl      sweet, hearty, carrots; not herby
+
+      At the market, by the lot (you have 32d):
+      """)
   })
 }

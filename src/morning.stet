@@ -54,6 +54,18 @@ pub fn market_board(inn: Inn) -> Text {
   board
 }
 
+// Soonest first. It's empty unless a feast is booked.
+pub fn bookings(inn: Inn) -> Text {
+  if inn.feasts().is_empty() { return "" }
+  var list = "Feasts booked:\n"
+  for feast in inn.feasts().sorted_by(each => each.day) {
+    day = if feast.day == inn.day { "today" } else { words.weekday(feast.day) }
+    list += "  {day.pad_end(11)}{feast.host.label.pad_end(24)}{regulars.liking(inn.book, feast.host)}\n"
+  }
+
+  list
+}
+
 fn road_news(inn: Inn) -> Text {
   expected = inn.expected()
   bowls = expected.sum(guest => guest.bowls_wanted(inn.host_on(inn.day)))
@@ -70,5 +82,5 @@ fn road_news(inn: Inn) -> Text {
 pub fn page(inn: Inn) -> Text {
   words.heading("{words.weekday(inn.day)} morning, day {inn.day}")
     + paragraph("{pot_line(inn)} {fire_line(inn.heat)}")
-    + "\n{road_news(inn)}\n{market_board(inn)}"
+    + "\n{road_news(inn)}{bookings(inn)}\n{market_board(inn)}"
 }
