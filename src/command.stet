@@ -11,6 +11,7 @@ pub type Command =
   | water(liters: Count)
   | heat(Heat)
   | invite(Guest, Weekday)
+  | cancel(Guest)
   | open
   | taste
   | almanac
@@ -28,6 +29,7 @@ pub table Mistake    | message: Str {
   bad_water          | "Say how many whole liters, as in `water 5`."
   bad_heat           | "Say `heat embers`, `heat simmer` or `heat boil`."
   bad_invite         | "Say who and which day, as in `invite hob friday`."
+  bad_cancel         | "Say whose feast, as in `cancel hob`."
   picking_out        | "Gran's one rule: what goes in the pot comes out by the ladle, or not at all."
 }
 
@@ -79,6 +81,8 @@ pub fn parse(line: Str) -> Command? {
     ["heat", ..] => fail Mistake.bad_heat
     [name] if Heat.from_name(name) is some(heat) => :heat(heat)
     ["invite", ..] => parse_invitation(words[1..])
+    ["cancel", name] => :cancel(Guest.from_name(name) else fail Mistake.bad_cancel)
+    ["cancel", ..] => fail Mistake.bad_cancel
     ["open"] => :open
     ["taste"] => :taste
     ["almanac"] => :almanac

@@ -140,3 +140,11 @@ test "an invitation takes a whole name and then a whole weekday" {
 
 expect parse("Feasts") == :feasts
 expect parse("feasts friday") fails :unknown_command
+
+test "a feast is canceled by its host's whole name" {
+  guest = each(Guest.all)
+  expect parse("Cancel {guest.name.upper_ascii()}") == :cancel(guest)
+  expect parse(
+    each("cancel", "cancel gran", "cancel ans", "cancel friday", "cancel hob friday")
+  ) fails :bad_cancel
+}

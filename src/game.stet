@@ -40,6 +40,8 @@ const help = """
                   pay for a feast, two to seven days ahead, for a guest you've
                   served. It's three parties' worth of bowls and renown, and
                   one delight wins the keepsake
+  cancel hob      call a feast off, unless it's today or tomorrow, and get
+                  half of what you paid back
   feasts          the feasts that are booked, and what another would cost
   market          see today's prices again
   quit            bank the fire and stop playing
@@ -55,6 +57,8 @@ fn refusal_line(inn: Inn, refusal: Refusal) -> Text {
     :already_booked(guest) => "{guest.label} already has a feast booked."
     :too_soon => "Nobody can get up a feast by tomorrow."
     :day_taken(weekday) => "{weekday.label} is already taken."
+    :not_booked(guest) => "{guest.label} has no feast booked."
+    :set_out(guest) => "{guest.label} has already set out."
   })
 }
 
@@ -77,6 +81,11 @@ fn invite(edit inn: Inn, host: Guest, weekday: Weekday) -> Text {
   ) + morning.wood_warning(inn)
 }
 
+fn cancel(edit inn: Inn, host: Guest) -> Text {
+  refund = inn.cancel(host) catch refusal { return refusal_line(inn, refusal) }
+  paragraph("The feast is off. You get {refund}d back, and have {inn.purse}d.")
+}
+
 fn feasts(inn: Inn) -> Text {
   booked = if inn.feasts().is_empty() { "No feast is booked.\n" } else { morning.bookings(inn) }
   "{booked}A feast costs {inn.feast_price()}d.\n"
@@ -94,6 +103,7 @@ fn after_command(take inn: Inn, command: Command) -> Inn {
     :water(liters) => inn.add_water(liters) catch _ {}
     :heat(heat) => inn.set_heat(heat)
     :invite(host, weekday) => _ = inn.invite(host, weekday) catch _ { return inn }
+    :cancel(host) => _ = inn.cancel(host) catch _ { return inn }
     :open => _ = inn.open() catch _ { return inn }
     :taste | :almanac | :guests | :feasts | :market | :pot | :help | :quit => {}
   }
@@ -104,7 +114,7 @@ fn after_command(take inn: Inn, command: Command) -> Inn {
 // The reply is whole lines.
 pub fn respond(edit inn: Inn, command: Command) -> Text {
   // Looking at something changes nothing, and a move does what was asked and no more.
-  claim if command is not :buy(_, _) | :water(_) | :heat(_) | :invite(_, _) | :open {
+  claim if command is not :buy(_, _) | :water(_) | :heat(_) | :invite(_, _) | :cancel(_) | :open {
     identical(inn, old inn)
   }
 
@@ -121,6 +131,7 @@ pub fn respond(edit inn: Inn, command: Command) -> Text {
       paragraph(morning.fire_line(heat)) + morning.wood_warning(inn)
     }
     :invite(host, weekday) => invite(edit inn, host, weekday)
+    :cancel(host) => cancel(edit inn, host)
     :open => open(edit inn)
     :taste => tasting.page(inn) + morning.wood_warning(inn)
     :almanac => almanac.page()

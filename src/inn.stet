@@ -24,9 +24,9 @@ pub type Inn {
   pub readonly book: GuestBook,
   diary: Flat<Diary> = Flat(Diary.new()),  // It's flat so that an empty one adds nothing to a save.
 }
-  // No feast is ever passed over, and only inviting books one. Only its day takes it away.
+  // No feast is ever passed over, and only these methods can book one or take one away.
   claim every feast in @diary.value.feasts { @day <= feast.day <= @day + 7 }
-  claim every method except [invite, open] { @feasts() == (old self).feasts() }
+  claim every method except [invite, cancel, open] { @feasts() == (old self).feasts() }
 
   // The heat stays as it was set until it's changed, and prices and travelers can't be redrawn.
   claim every method except [set_heat] { @heat == old @heat }
@@ -42,10 +42,11 @@ pub type Inn {
     @day == old @day
       and @renown == old @renown
       and identical(@book, old @book)
-      and @purse <= old @purse
       and @pot.stew.water >= old @pot.stew.water
       and @pot.stew.batches.starts_with(old @pot.stew.batches)
   }
+
+  claim every method except [cancel, open] { @purse <= old @purse }
 
 pub Inn is Json { is_saved = true }
 
@@ -57,6 +58,8 @@ pub type Refusal =
   | already_booked(Guest)
   | too_soon
   | day_taken(Weekday)
+  | not_booked(Guest)
+  | set_out(Guest)
 
 pub fn Inn.new(seed: u64) -> Inn {
   claim result.renown == 20
@@ -145,6 +148,31 @@ pub fn Inn.invite(edit self, host: Guest, weekday: Weekday) -> Feast {
   @purse -= price
   @diary.value.write(feast)
   feast
+}
+
+// Returns the refund.
+pub fn Inn.cancel(edit self, host: Guest) -> Size {
+  spec was = old self
+  claim if fails { identical(self, was) }
+  claim succeeds == was.feasts().any(feast => feast.host == host and feast.day > was.day + 1)
+
+  // The player gets half of what they paid for that feast, and keeps every other.
+  claim if succeeds {
+    was.feasts().all(feast => feast.host != host or result == feast.paid / 2)
+      and @feasts() == was.feasts().filter(feast => feast.host != host)
+      and identical(self, Inn { ..was, purse: was.purse + result, diary: @diary })
+  }
+
+  // Whoever has been promised for today or tomorrow still comes.
+  claim @host_on(@day) == was.host_on(@day) and @host_on(@day + 1) == was.host_on(@day + 1)
+
+  feast = @diary.value.feast_of(host) else fail Refusal.not_booked(host)
+  if feast.day <= @day + 1 { fail Refusal.set_out(host) }
+
+  refund = feast.paid / 2
+  @purse += refund
+  @diary.value.strike_out(feast.day)
+  refund
 }
 
 pub fn Inn.expected(self) -> List<Guest> {

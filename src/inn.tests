@@ -171,3 +171,20 @@ test "a feast can make an eighth party" {
   inn = Inn { ..inn, day: 12, renown: 96 }
   expect inn.open().service.visits.size == 8
 }
+
+test "a feast can be canceled until the day before, and the others stand" {
+  var inn = well_known(7, purse: 130)
+  (hob, fen) = (inn.invite(:hob, :friday), inn.invite(:fen, :sunday))
+  _ = inn.invite(:pip, :saturday)
+  expect inn.cancel(:wren) fails :not_booked(:wren)
+  _ = inn.open()
+
+  purse = inn.purse
+  expect inn.cancel(:hob) fails :set_out(:hob)
+  expect inn.cancel(:pip) == 20
+  expect inn.cancel(:pip) fails :not_booked(:pip)
+  expect inn.purse == purse + 20 and inn.feasts() == [hob, fen]
+
+  _ = inn.open()
+  expect inn.cancel(:hob) fails :set_out(:hob)
+}

@@ -25,6 +25,7 @@ claim never uses Inn.buy except [game.respond]
 claim never uses Inn.add_water except [game.respond]
 claim never uses Inn.set_heat except [game.respond]
 claim never uses Inn.invite except [game.respond]
+claim never uses Inn.cancel except [game.respond]
 claim never uses Inn.open except [game.respond]
 
 // The program makes up no commands of its own.

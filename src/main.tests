@@ -353,6 +353,8 @@ test "a line that's refused changes nothing" with scenarios {
       "open",
       "invite hob",
       "invite hob friday",
+      "cancel",
+      "cancel hob",
       "undo",
     )
     expect run_command("inn", input: "{line}\n").exit_code == 0
@@ -395,5 +397,106 @@ test "a guest who has been served can be invited, and the booking is kept" with 
 
       At the market, by the lot (you have 32d):
       """)
+  })
+}
+
+// Writes a save from before there were feasts, with Gran's pot and this much water.
+fn write_older_save(fields: Str, liters: Size, entries: Str) {
+  batches = [
+    `{"ingredient":"stock","day":0,"amount":4000000,"cooked":2,"scorched":0}`,
+    `{"ingredient":"salt","day":0,"amount":120000,"cooked":2,"scorched":0}`,
+    `{"ingredient":"onions","day":0,"amount":1200000,"cooked":90,"scorched":0}`,
+    `{"ingredient":"barley","day":0,"amount":700000,"cooked":120,"scorched":0}`,
+    `{"ingredient":"carrots","day":0,"amount":1100000,"cooked":80,"scorched":0}`,
+    `{"ingredient":"mutton","day":0,"amount":900000,"cooked":80,"scorched":0}`,
+  ]
+  write_file(
+    "inn",
+    `{"seed":7,`
+      + fields
+      + `,"pot":{"stew":{"water":`
+      + "{liters}000000"
+      + `,"batches":[`
+      + batches.join(",")
+      + `]}},"book":{"entries":`
+      + entries
+      + `}}`,
+  )
+}
+
+test "inviting and canceling give the first refusal that applies" with scenarios {
+  with_game(() => {
+    write_older_save(
+      `"day":10,"purse":104,"renown":40,"heat":"simmer"`,
+      liters: 19,
+      `[["hob",1],["pip",3],["fen",0],["quill",3]]`,
+    )
+    typed = [
+      "invite hob",
+      "invite gran friday",
+      "invite hob fri",
+      "invite marl thursday",
+      "INVITE Hob Wednesday",
+      "invite hob thursday",
+      "invite fen thursday",
+      "invite fen wednesday",
+      "invite pip friday",
+      "invite fen friday",
+      "invite fen monday",
+      "feasts",
+      "cancel",
+      "cancel fen",
+      "cancel hob",
+      "cancel hob",
+      "feasts",
+    ]
+    expect carry_on(typed.join("\n")) == """
+      Say who and which day, as in `invite hob friday`.
+      Say who and which day, as in `invite hob friday`.
+      Say who and which day, as in `invite hob friday`.
+      You've never served Marl the ferryman.
+      Hob the carter will feast here on Wednesday, day 17, wanting 9 bowls. That's
+      50d, and you have 54d.
+      Hob the carter already has a feast booked.
+      Nobody can get up a feast by tomorrow.
+      Wednesday is already taken.
+      Pip the goose-girl will feast here on Friday, day 12, wanting 9 bowls. That's
+      50d, and you have 4d.
+      You can't pay 5d for today's wood. Lower the heat: embers are free.
+      Friday is already taken.
+      That comes to 50d, and you have 4d.
+      Feasts booked:
+        Friday     Pip the goose-girl      sweet, hearty, carrots; not herby
+        Wednesday  Hob the carter          savory, thick, potatoes; not sour
+      A feast costs 50d.
+      Say whose feast, as in `cancel hob`.
+      Fen the fiddler has no feast booked.
+      The feast is off. You get 25d back, and have 29d.
+      Hob the carter has no feast booked.
+      Feasts booked:
+        Friday     Pip the goose-girl      sweet, hearty, carrots; not herby
+      A feast costs 50d.
+
+      """
+  })
+}
+
+test "the refund is half of what was paid, though a keepsake has raised the price" with scenarios {
+  with_game(() => {
+    write_older_save(
+      `"day":6,"purse":200,"renown":20,"heat":"simmer"`,
+      liters: 19,
+      `[["pip",2],["hob",0]]`,
+    )
+    _ = carry_on("invite hob thursday\nbuy 1 barley\nopen\nbuy 3 carrots\nbuy 1 salt\nopen\n")
+    expect carry_on("feasts\ncancel hob\ninvite hob thursday\n") == """
+      Feasts booked:
+        Thursday   Hob the carter          savory, thick, potatoes; not sour
+      A feast costs 40d.
+      The feast is off. You get 15d back, and have 241d.
+      Hob the carter will feast here on Thursday, day 11, wanting 9 bowls. That's
+      40d, and you have 201d.
+
+      """
   })
 }
