@@ -14,6 +14,7 @@ pub type Command =
   | cancel(Guest)
   | open
   | taste
+  | taste_for(Guest)
   | almanac
   | guests
   | feasts
@@ -85,6 +86,7 @@ pub fn parse(line: Str) -> Command? {
     ["cancel", ..] => fail Mistake.bad_cancel
     ["open"] => :open
     ["taste"] => :taste
+    ["taste", name] if Guest.from_name(name) is some(guest) => :taste_for(guest)
     ["almanac"] => :almanac
     ["guests"] => :guests
     ["feasts"] => :feasts

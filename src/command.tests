@@ -148,3 +148,9 @@ test "a feast is canceled by its host's whole name" {
     each("cancel", "cancel gran", "cancel ans", "cancel friday", "cancel hob friday")
   ) fails :bad_cancel
 }
+
+test "the stew is tasted for a guest by their whole name" {
+  guest = each(Guest.all)
+  expect parse("TASTE {guest.name.upper_ascii()}") == :taste_for(guest)
+  expect parse(each("taste gran", "taste ans", "taste hob fen")) fails :unknown_command
+}

@@ -33,6 +33,7 @@ const help = """
                   steams away much water, and burns a thick stew)
   open            open the doors, and see the day through
   taste           how the stew is now, and how it will be at this heat
+  taste hob       the same, with the bowl that one of today's guests will get
   pot             list what's in the pot
   almanac         Gran's notes on what each ingredient does, and when
   guests          the guest book: who likes what, and their keepsakes
@@ -91,6 +92,11 @@ fn feasts(inn: Inn) -> Text {
   "{booked}A feast costs {inn.feast_price()}d.\n"
 }
 
+fn taste_for(inn: Inn, guest: Guest) -> Text {
+  if not inn.expected().has(guest) { return paragraph("{guest.label} isn't on the road today.") }
+  tasting.page(inn, guest) + morning.wood_warning(inn)
+}
+
 fn open(edit inn: Inn) -> Text {
   closed = inn.open() catch _ { return morning.wood_warning(inn) }
   evening.page(closed, inn) + morning.page(inn)
@@ -105,7 +111,7 @@ fn after_command(take inn: Inn, command: Command) -> Inn {
     :invite(host, weekday) => _ = inn.invite(host, weekday) catch _ { return inn }
     :cancel(host) => _ = inn.cancel(host) catch _ { return inn }
     :open => _ = inn.open() catch _ { return inn }
-    :taste | :almanac | :guests | :feasts | :market | :pot | :help | :quit => {}
+    :taste | :taste_for(_) | :almanac | :guests | :feasts | :market | :pot | :help | :quit => {}
   }
 
   inn
@@ -134,6 +140,7 @@ pub fn respond(edit inn: Inn, command: Command) -> Text {
     :cancel(host) => cancel(edit inn, host)
     :open => open(edit inn)
     :taste => tasting.page(inn) + morning.wood_warning(inn)
+    :taste_for(guest) => taste_for(inn, guest)
     :almanac => almanac.page()
     :guests => regulars.page(inn.book)
     :feasts => feasts(inn)

@@ -203,6 +203,7 @@ test "a player who has spent the wood money is told at once" {
   expect not respond(edit inn, :heat(:boil)).contains(warning)
   expect respond(edit inn, :buy(:pepper, 2)).ends_with(warning)
   expect respond(edit inn, :taste).ends_with(warning)
+  expect respond(edit inn, :taste_for(:pip)).ends_with(warning)
   expect respond(edit inn, :open) == warning
   expect not respond(edit inn, :heat(:simmer)).contains("can't pay")
 }

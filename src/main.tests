@@ -500,3 +500,29 @@ test "the refund is half of what was paid, though a keepsake has raised the pric
       """
   })
 }
+
+test "the stew can be tasted for anyone on today's road" with scenarios {
+  with_game(() => {
+    expect replies("buy 2 turnips\ntaste tansy\ntaste hob\ntaste gran\n") == """
+      In goes 2.0 kg of turnips, for 2d. You have 38d, and room for 10.9 L.
+      At this heat, it'll be ready by 10 am.
+      You taste it, and think ahead to Tansy the herbwife.
+                         now          1 pm      tomorrow
+        savory            26 *          27 *          29 *
+        sweet             12            14            15 *
+        earthy             6            12            13
+        sour               0             0             0
+        herby              2             2             2
+        fiery              0             0             0
+        salty             14            15 *          16 *
+        bitter             4             0             0
+        body       brothy 17     brothy 21     brothy 22
+        raw                6%            0%            0%
+        tender             9%           16%           17%
+        (* noticeable, ** strong, *** overpowering)
+      Hob the carter isn't on the road today.
+      That's nothing an innkeeper does. `help` lists what you can do.
+
+      """
+  })
+}

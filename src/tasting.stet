@@ -1,4 +1,5 @@
 // The innkeeper's own palate: how the stew is now, and where it's heading.
+import ./guests { Guest }
 import ./hearth
 import ./inn { Inn }
 import ./pot { Stew }
@@ -58,21 +59,25 @@ fn warnings(trial: Service) -> List<Text> {
   found
 }
 
-// Tries the day on a copy of the pot, so the forecast is exact.
-pub fn page(inn: Inn) -> Text {
+// Tries the day on a copy of the pot, so the forecast is exact. It shows the first bowl of the
+// `chosen` guest, or else those of the first guest and the last.
+pub fn page(inn: Inn, chosen: Guest? = none) -> Text {
   var trial_pot = copy inn.pot
   trial = service.run(edit trial_pot, inn.heat, inn.expected(), inn.host_on(inn.day))
   hearth.pass_the_night(edit trial_pot)
 
   var samples: List<Sample> = [Sample { title: "now", stew: inn.pot.stew }]
   for at, visit in trial.visits {
-    if at == 0 or at == trial.visits.size - 1 {
+    is_first_or_last = at == 0 or at == trial.visits.size - 1
+    is_shown = if chosen is some(guest) { visit.guest == guest } else { is_first_or_last }
+    if is_shown {
       samples.push(Sample { title: words.clock(visit.guest.hour), stew: visit.bowls[0] })
     }
   }
 
   samples.push(Sample { title: "tomorrow", stew: trial_pot.stew })
-  "You taste it, and think ahead to the first guest and the last.\n"
+  whom = chosen?.label else "the first guest and the last"
+  "You taste it, and think ahead to {whom}.\n"
     + chart(samples)
     + "  (* noticeable, ** strong, *** overpowering)\n"
     + warnings(trial).map(warning => paragraph(warning)).join("")
