@@ -526,3 +526,187 @@ test "the stew can be tasted for anyone on today's road" with scenarios {
       """
   })
 }
+
+test "a feast that's cooked for wins the keepsake, and the next costs more" with scenarios {
+  with_game(() => {
+    _ = carry_on("water 3\nopen\ninvite pip thursday\n")
+    played = carry_on(
+      "buy 1 barley\nwater 6\nopen\ncancel pip\nwater 6\nopen\n"
+        + "buy 3 carrots\nbuy 1 salt\nwater 2\ntaste pip\nopen\nfeasts\n"
+    )
+    expect played.contains("""
+      Tomorrow you can count on Tansy the herbwife, Pip the goose-girl, Gudrun the
+      drover and Quill the tax clerk.
+      Feasts booked:
+        Thursday   Pip the goose-girl      sweet, hearty, carrots; not herby
+
+      """)
+    expect played.contains("\nPip the goose-girl has already set out.\n")
+    expect played.contains("""
+      On the road today, wanting 17 bowls:
+         1 pm  Tansy the herbwife      herby, brothy, mushrooms; not fiery
+         2 pm  Pip the goose-girl      sweet, hearty, carrots; not herby
+         7 pm  Gudrun the drover       earthy, thick, barley; not sweet
+         8 pm  Quill the tax clerk     sour, brothy, cabbage; not fiery
+      Tomorrow you can count on Pip the goose-girl, Yusra the spice trader and Fen
+      the fiddler.
+      Feasts booked:
+        today      Pip the goose-girl      sweet, hearty, carrots; not herby
+
+      """)
+    expect played.contains("""
+      You taste it, and think ahead to Pip the goose-girl.
+                         now          2 pm      tomorrow
+        savory            15 *          16 *          17 *
+        sweet             12            32 **         35 **
+        earthy             2             2             2
+        sour               0             0             0
+        herby              1             1             1
+        fiery              0             0             0
+        salty             16 *          17 *          18 *
+        bitter             0             0             0
+        body       brothy 22     hearty 28     hearty 30
+        raw               12%            0%            0%
+        tender             1%           13%           14%
+        (* noticeable, ** strong, *** overpowering)
+
+      == Thursday's guests =========================================================
+      1 pm: Tansy the herbwife, with her apprentice
+          "I do wish it were more herby. I wouldn't prescribe it."
+          UNIMPRESSED: pays 4d for 2 bowls.
+
+      2 pm: Pip the goose-girl, at the head of a feast
+          "I'd walk a mile for the sweetness of this morning's carrots. Ah, carrots,
+          and done just right! It's the best thing that's EVER happened!"
+          DELIGHTED: pays 54d for 9 bowls.
+
+      7 pm: Gudrun the drover, with three hands
+          "I can't abide sweet food, and this reeks of this morning's carrots. I
+          kept hoping for more earthiness. I wouldn't dip sheep in it."
+          DISGUSTED: pays 4d for 4 bowls.
+
+      8 pm: Quill the tax clerk, with his bodyguard
+          "I kept hoping for more sharpness. I shall note it as a loss."
+          UNIMPRESSED: pays 4d for 2 bowls.
+
+      Pip the goose-girl lingers by the fire, and leaves a very good feather on the
+      mantel. "I knew your gran. She let me stir it once. So some of it's mine."
+
+      Takings: 66d for 17 bowls, less 5d for wood. Purse: 94d. Renown: 34 (was 14).
+
+      """)
+    expect played.ends_with("No feast is booked.\nA feast costs 40d.\n")
+  })
+}
+
+test "a host who was on the road anyway comes once, and may go short" with scenarios {
+  with_game(() => {
+    write_older_save(`"day":6,"purse":100,"renown":20,"heat":"simmer"`, liters: 9, `[["brask",0]]`)
+    played = carry_on(
+      "invite brask monday\nopen\nwater 8\nopen\n"
+        + "water 2\ninvite brask monday\ncancel brask\ntaste\nopen\n"
+    )
+    expect played.contains("""
+      Tomorrow you can count on Hob the carter, Sergeant Brask and Gudrun the
+      drover.
+      Feasts booked:
+        Monday     Sergeant Brask          savory, thick, beans; not herby
+
+      """)
+    expect played.contains("""
+      On the road today, wanting 26 bowls:
+         noon  Hob the carter          savory, says Gran's book
+         5 pm  Sergeant Brask          savory, thick, beans; not herby
+         7 pm  Gudrun the drover       earthy, says Gran's book
+         9 pm  Fen the fiddler         sweet, hearty, apples; not earthy
+      Tomorrow you can count on Wren the post-rider, Tansy the herbwife and Fen the
+      fiddler.
+      Feasts booked:
+        today      Sergeant Brask          savory, thick, beans; not herby
+
+      """)
+    expect played.contains("""
+      Sergeant Brask already has a feast booked.
+      Sergeant Brask has already set out.
+      You taste it, and think ahead to the first guest and the last.
+                         now          noon          5 pm      tomorrow
+        savory            29 *          31 **         34 **         33 **
+        sweet             12            13            14            15 *
+        earthy             3             4             4             4
+        sour               0             0             0             0
+        herby              2             2             2             2
+        fiery              0             0             0             0
+        salty             16 *          17 *          19 *          20 *
+        bitter             0             0             0             0
+        body       hearty 27     hearty 30     hearty 33     hearty 37
+        raw                0%            0%            0%            0%
+        tender             3%            3%            4%            0%
+        (* noticeable, ** strong, *** overpowering)
+      There won't be enough to go round.
+
+      == Monday's guests ===========================================================
+      noon: Hob the carter, with his two sons
+          "I'd walk a mile for the meatiness of your gran's mutton. It's rich with
+          your gran's mutton. It could do with more tender pieces to chew. That'll
+          stick to the ribs."
+          PLEASED: pays 12d for 3 bowls.
+
+      5 pm: Sergeant Brask, at the head of a feast
+          "Oh, that's properly savory! That'll be your gran's mutton. There's
+          goodness in it from your gran's mutton. I fished about for tender pieces,
+          and came up short. A man could march on that."
+          PLEASED: pays 36d for only 9 of 15 bowls.
+
+      7 pm: Gudrun the drover leaves hungry. You won't scrape the pot for anyone.
+
+      9 pm: Fen the fiddler leaves hungry. You won't scrape the pot for anyone.
+
+      Takings: 48d for 12 bowls, less 5d for wood. Purse: 193d. Renown: 41 (was 38).
+
+      """)
+  })
+}
+
+test "a host who'll be turned away has no column, and costs three parties' renown" with scenarios {
+  with_game(() => {
+    write_older_save(
+      `"day":11,"purse":100,"renown":96,"heat":"embers"`,
+      liters: 14,
+      `[["quill",1],["fen",0]]`,
+    )
+    played = carry_on("invite fen saturday\nopen\nwater 5\nopen\ntaste fen\nopen\n")
+    expect played.contains("""
+      Tomorrow you can count on Wren the post-rider, Brother Anselm, Quill the tax
+      clerk and Fen the fiddler.
+      Feasts booked:
+        Saturday   Fen the fiddler         sweet, hearty, apples; not earthy
+
+      """)
+    expect played.contains("""
+      You taste it, and think ahead to Fen the fiddler.
+                         now      tomorrow
+        savory            26 *          27 *
+        sweet             12            11
+        earthy             2             3
+        sour               0             0
+        herby              2             2
+        fiery              0             0
+        salty             14            15 *
+        bitter             0             0
+        body       brothy 17     hearty 26
+        raw                0%            0%
+        tender             9%            3%
+        (* noticeable, ** strong, *** overpowering)
+      There won't be enough to go round.
+
+      """)
+    expect played.contains("""
+      8 pm: Quill the tax clerk leaves hungry. You won't scrape the pot for anyone.
+
+      9 pm: Fen the fiddler leaves hungry. You won't scrape the pot for anyone.
+
+      Takings: 23d for 10 bowls, less 0d for wood. Purse: 205d. Renown: 29 (was 51).
+
+      """)
+  })
+}
