@@ -1,8 +1,10 @@
-// Inns that are kept at random, so that they burn, run dry and serve raw food.
+// Inns that are kept at random, so that they burn, run dry and serve raw food, even at feasts.
 import random
+import ./guests { Guest }
 import ./inn { Inn }
 import ./pantry { Ingredient }
 import ./pot { Heat }
+import ./week { Weekday }
 
 // A morning's work, after which the inn can always open.
 pub fn prepare(edit inn: Inn, edit rng: random.Rng) {
@@ -17,14 +19,33 @@ pub fn prepare(edit inn: Inn, edit rng: random.Rng) {
   inn.set_heat(if inn.purse < 12 { :embers } else { Heat.all[rng.below(3)] })
 }
 
-// The inn just before it opens, on each of forty days.
+// This goes before the shopping, which would leave no money for it.
+pub fn plan_feasts(edit inn: Inn, edit rng: random.Rng) {
+  _ = inn.cancel(Guest.all[rng.below(12)]) catch _ {}
+  _ = inn.invite(Guest.all[rng.below(12)], Weekday.all[rng.below(7)]) catch _ {}
+}
+
+// Two inns just before they open, on each of forty days. Only the second gives feasts.
 pub fn mornings(seed: u64) -> List<Inn> {
-  var inn = Inn.new(seed), rng = random.new(seed), all = List<Inn>()
-  for _ in 0..40 {
-    prepare(edit inn, edit rng)
-    all.push(inn)
-    _ = inn.open()
+  var all = List<Inn>()
+  for gives_feasts in [false, true] {
+    var inn = Inn.new(seed), rng = random.new(seed)
+    for _ in 0..40 {
+      if gives_feasts { plan_feasts(edit inn, edit rng) }
+      prepare(edit inn, edit rng)
+      all.push(inn)
+      _ = inn.open()
+    }
   }
 
   all
+}
+
+// These go by the bookings, and share nothing with the code that plays the day.
+pub fn is_host(inn: Inn, guest: Guest, day: Int) -> Bool {
+  inn.feasts().any(feast => feast.host == guest and feast.day == day)
+}
+
+pub fn bowls_for(inn: Inn, guest: Guest) -> Int {
+  if is_host(inn, guest, inn.day) { 3 * guest.bowls } else { guest.bowls }
 }

@@ -146,14 +146,26 @@ test "every guest can be won by a keeper who cooks for them" {
 }
 
 type Few = Int where 1 <= it <= 12
-type Move = buy(Ingredient, Few) | water(Few) | heat(Heat) | look | open
+
+type Move =
+  | buy(Ingredient, Few)
+  | water(Few)
+  | heat(Heat)
+  | invite(Guest, Weekday)
+  | cancel(Guest)
+  | taste(Guest)
+  | look
+  | open
 
 fn Move.lines(self) -> List<Text> {
   match self {
     :buy(ingredient, lots) => ["buy {lots} {ingredient.name}"]
     :water(liters) => ["water {liters}"]
     :heat(heat) => ["heat {heat.name}"]
-    :look => ["taste", "pot", "market", "guests", "almanac", "help"]
+    :invite(host, weekday) => ["invite {host.name} {weekday.name}"]
+    :cancel(host) => ["cancel {host.name}"]
+    :taste(guest) => ["taste {guest.name}"]
+    :look => ["taste", "feasts", "pot", "market", "guests", "almanac", "help"]
     :open => ["open"]
   }
 }

@@ -74,16 +74,18 @@ test "a day is sixteen hours at the chosen heat, and eight on embers" {
 
 // A day and a night as NOTES.md gives them, written plainly. Returns the bowls that are served,
 // and the hour at which the stew first burns.
-fn plain_day(edit stewing: Pot, chosen: Heat, expected: [Guest]) -> (List<Stew>, Int?) {
+fn plain_day(edit stewing: Pot, inn: Inn) -> (List<Stew>, Int?) {
+  travelers = road.travelers(inn.seed, inn.day, inn.renown)
+  expected = Guest.all.filter(each => travelers.has(each) or careless.is_host(inn, each, inn.day))
   var bowls = List<Stew>(), burning = List<Int>()
   for hour in 6..30 {
     for guest in expected.filter(each => each.hour == hour) {
-      for _ in 0..guest.bowls {
+      for _ in 0..careless.bowls_for(inn, guest) {
         if stewing.stew.weight() >= 4400 * gram { bowls.push(stewing.ladle()) }
       }
     }
 
-    heat: Heat = if hour < 22 { chosen } else { :embers }
+    heat: Heat = if hour < 22 { inn.heat } else { :embers }
     burns_from = if heat == :boil { 40 } else { 60 }
     if heat != :embers and (stewing.stew.water == 0 or taste.body(stewing.stew) >= burns_from) {
       stewing.scorch()
@@ -101,11 +103,13 @@ fn plain_day(edit stewing: Pot, chosen: Heat, expected: [Guest]) -> (List<Stew>,
 test "a careless hundred days go as the plain version says" (seed: u64) {
   set_time_limit(120s)
   var inn = Inn.new(seed), rng = random.new(seed)
+  gives_feasts = each(false, true)
   for _ in 0..100 {
+    if gives_feasts { careless.plan_feasts(edit inn, edit rng) }
     careless.prepare(edit inn, edit rng)
 
     var plain = copy inn.pot
-    (bowls, caught_at) = plain_day(edit plain, inn.heat, inn.expected())
+    (bowls, caught_at) = plain_day(edit plain, inn)
     (day, renown) = (inn.day, inn.renown)
     evening = inn.open()
     expect evening.service.visits.flat_map(visit => visit.bowls) == bowls

@@ -127,7 +127,8 @@ test "whatever fails, the saved inn is from before the day or after it" with sce
 const some_lines: List<Text> = [
   "buy 2 turnips", "buy barley", "buy 3 mutton", "water 7", "heat embers", "heat simmer",
   "heat boil", "taste", "guests", "pot", "market", "almanac", "help", "open", "open", "open",
-  "open", "open",
+  "open", "open", "invite pip friday", "invite hob monday", "invite fen friday", "cancel pip",
+  "feasts", "taste pip",
 ]
 
 test "each line is carried out once, and what's saved is the inn that was played" (seed: u64)

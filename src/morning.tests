@@ -61,12 +61,31 @@ test "the morning page lists those who then come, and the bowls that they want" 
     })
 
     news = parts(before)[1]
-    (today, promise) = news.cut_text(" Tomorrow you can count on ")
-    expect today
-      == "On the road today, wanting {came.sum(guest => guest.bowls)} bowls: {rows.join(" ")}"
+    (today, promise) = news.cut_text(" Feasts booked: ").0.cut_text(" Tomorrow you can count on ")
+    bowls = came.sum(guest => careless.bowls_for(before, guest))
+    expect today == "On the road today, wanting {bowls} bowls: {rows.join(" ")}"
 
-    promised = Guest.all.filter(guest => (promise else "").contains(guest.label))
-    expect promised.size == 3 and promised.all(guest => inn.expected().has(guest))
+    sure = road.sure_to_come(inn.seed, inn.day)
+    promised =
+      Guest.all.filter(guest => sure.has(guest) or careless.is_host(before, guest, inn.day))
+    expect promise == "{words.listed(promised.map(guest => "{guest.label}"))}."
+    expect sure.size == 3 and promised.all(guest => inn.expected().has(guest))
+  }
+}
+
+test "the morning page lists the bookings, soonest first" (seed: u64) {
+  set_time_limit(120s)
+  for inn in careless.mornings(seed) {
+    var rows = List<Text>()
+    for day in inn.day..=inn.day + 7 {
+      for host in Guest.all.filter(guest => careless.is_host(inn, guest, day)) {
+        name = if day == inn.day { "today" } else { words.weekday(day) }
+        rows.push("{name} {host.label} {regulars.liking(inn.book, host)}")
+      }
+    }
+
+    listed = parts(inn)[1].cut_text(" Feasts booked: ").1.map(text => "{text}")
+    expect listed == if rows.is_empty() { none } else { rows.join(" ") }
   }
 }
 

@@ -1,5 +1,4 @@
 import ./careless
-import ./guests { Guest }
 import ./pantry { Ingredient, Stage }
 import ./plain_verdict { average, level, percent, too_much }
 import ./pot { Batch, Pot, gram, kilogram }
@@ -158,7 +157,7 @@ test "the faintest burn in any one column brings out the burnt row" {
 }
 
 // What the player should have been warned of, going by what happened.
-fn due_warnings(expected: [Guest], day: Service) -> List<Text> {
+fn due_warnings(inn: Inn, day: Service) -> List<Text> {
   var due = List<Text>()
   if day.caught_at is some(hour) {
     due.push("It will catch and burn by {words.clock(hour)}. Thin it, or lower the heat.")
@@ -168,7 +167,8 @@ fn due_warnings(expected: [Guest], day: Service) -> List<Text> {
     due.push("Too much will still be raw at {words.clock(hour)}.")
   }
 
-  if day.visits.sum(visit => visit.bowls.size) < expected.sum(guest => guest.bowls) {
+  wanted = inn.expected().sum(guest => careless.bowls_for(inn, guest))
+  if day.visits.sum(visit => visit.bowls.size) < wanted {
     due.push("There won't be enough to go round.")
   }
 
@@ -188,7 +188,30 @@ test "the forecast warns of just what then happens, and names the last raw bowl"
     day = inn.open().service
     forecast = page(before)
     below_the_key = forecast.cut_text("overpowering)\n").1 else panic("the key is always there")
-    expect below_the_key.lines().map(line => "{line}") == due_warnings(before.expected(), day)
+    expect below_the_key.lines().map(line => "{line}") == due_warnings(before, day)
+  }
+}
+
+test "a guest's own forecast shows the bowl that they then get, if any" (seed: u64) {
+  set_time_limit(120s)
+  for before in careless.mornings(seed)
+      .filter(inn => inn.day % 4 == 0 or inn.host_on(inn.day) is not none) {
+    var inn = copy before
+    day = inn.open().service
+    for guest in before.expected() {
+      var samples: List<Sample> = [Sample { title: "now", stew: before.pot.stew }]
+      if day.visits.first_where(each => each.guest == guest) is some(visit) {
+        samples.push(Sample { title: words.clock(guest.hour), stew: visit.bowls[0] })
+      }
+
+      samples.push(Sample { title: "tomorrow", stew: inn.pot.stew })
+      forecast = page(before, guest)
+      (above, below) = forecast.cut_text("  (* noticeable, ** strong, *** overpowering)\n")
+      expect above.lines()[0] == "You taste it, and think ahead to {guest.label}."
+      expect_chart_of(above.lines()[1..], samples)
+      expect (below else panic("the key is always there")).lines().map(line => "{line}")
+        == due_warnings(before, day)
+    }
   }
 }
 
@@ -203,4 +226,20 @@ test "careless inns meet every kind of day that the forecast has to tell of" {
   expect days.any(day => day.caught_at is not none)
   expect days.any(day => day.turned_away.is_empty() and day.caught_at is none)
   expect days.any(day => 1 < Set.of(raw_hours(day)).size and raw_hours(day).size < day.visits.size)
+}
+
+// Only about one day in seven has a feast, so this takes more inns.
+test "careless inns serve some feasts in full, some in part and some not at all" {
+  var seen = Set<(Bool, Bool)>()
+  for seed in 1..=10 {
+    for before in careless.mornings(u64(seed)) {
+      var inn = copy before
+      day = inn.open().service
+      host = day.host else continue
+      got = day.visits.sum(visit => if visit.guest == host { visit.bowls.size } else { 0 })
+      seen.add((got > 0, got == 3 * host.bowls))
+    }
+  }
+
+  expect seen == Set.of([(true, true), (true, false), (false, false)])
 }
