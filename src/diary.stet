@@ -9,9 +9,10 @@ pub type Diary { pub readonly feasts: List<Feast> = [] }
   // No guest is booked twice, and nor is any day. This has to be code that can run, and not
   // `all_distinct`, so that it's tested when a save is read.
   // allow(slow-guard): there are twelve guests, so a long list fails by its thirteenth feast
-  claim every feast in @feasts {
-    @feasts.count(other => other.host == feast.host) == 1
-      and @feasts.count(other => other.day == feast.day) == 1
+  claim every i in 0..@feasts.size {
+    every j in 0..i {
+      @feasts[i].host != @feasts[j].host and @feasts[i].day != @feasts[j].day
+    }
   }
 
 // An inn with no bookings is saved just as it was before there were feasts.

@@ -164,7 +164,7 @@ pub fn Inn.cancel(edit self, host: Guest) -> Size {
   }
 
   // Whoever has been promised for today or tomorrow still comes.
-  claim @host_on(@day) == was.host_on(@day) and @host_on(@day + 1) == was.host_on(@day + 1)
+  claim every day: Size { day > was.day + 1 or @host_on(day) == was.host_on(day) }
 
   feast = @diary.value.feast_of(host) else fail Refusal.not_booked(host)
   if feast.day <= @day + 1 { fail Refusal.set_out(host) }

@@ -9,9 +9,13 @@ pub type Renown = Int where 0 <= it <= 100
 pub const sure_parties = 3
 
 fn first_parties(seed: u64, day: Size, count: Size) -> List<Guest> {
+  claim every guest: Guest { result.count(each => each == guest) <= 1 }
+
   var rng = random.stream(seed, 2 * day + 1)  // The market has the even streams.
   var everyone = copy Guest.all
   rng.shuffle(edit everyone)
+  prove every guest: Guest { Guest.all.count(each => each == guest) == 1 }
+  prove every guest: Guest { everyone.count(each => each == guest) == 1 }
   everyone.first_items(count).sorted_by(guest => Int(guest))
 }
 
@@ -19,6 +23,7 @@ pub fn sure_to_come(seed: u64, day: Size) -> List<Guest> { first_parties(seed, d
 
 pub fn travelers(seed: u64, day: Size, renown: Renown) -> List<Guest> {
   claim result.size == 3 + renown / 20
+  claim every guest: Guest { result.count(each => each == guest) <= 1 }
 
   first_parties(seed, day, sure_parties + renown / 20)
 }
@@ -29,6 +34,9 @@ pub fn with_host(parties: [Guest], host: Guest?) -> List<Guest> {
     result.count(each => each == guest)
       == if host == guest { 1 } else { parties.count(each => each == guest) }
   }
+
+  claim result.size
+    == parties.size + if host is some(added) { 1 - parties.count(each => each == added) } else { 0 }
 
   guest = host else return copy parties
   (parties.filter(each => each != guest) + [guest]).sorted_by(each => Int(each))
