@@ -21,3 +21,25 @@ awk 'length > 78 { print; bad = 1 } END { exit bad }' played
 head -n 240 moves | "$PROGRAM" inn --seed 7 > before
 echo pot | "$PROGRAM" inn > after
 grep -q 'morning, day 20 ' after
+
+# With a feast asked for every day, and water for all, each that's paid for is held once.
+awk 'BEGIN {
+  split("wren anselm hob tansy odile pip marl brask yusra gudrun quill fen", guests)
+  split("monday tuesday wednesday thursday friday saturday sunday", weekdays)
+  print "heat embers"
+  for (day = 0; day < 1826; day++) {
+    print "invite " guests[day % 12 + 1] " " weekdays[day % 7 + 1]
+    for (liter = 0; liter < 20; liter++) print "water 1"
+    print "open"
+  }
+  for (day = 0; day < 7; day++) {
+    for (liter = 0; liter < 20; liter++) print "water 1"
+    print "open"
+  }
+  print "feasts"
+}' | "$PROGRAM" --seed 7 > feasted
+booked=$(grep -c ' will feast here on ' feasted)
+test "$booked" -gt 500
+test "$(grep -c ', at the head of a feast$' feasted)" -eq "$booked"
+tail -n 2 feasted | grep -q '^No feast is booked'
+awk 'length > 78 { print; bad = 1 } END { exit bad }' feasted
