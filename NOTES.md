@@ -53,12 +53,13 @@ None.
 - A feast costs 30d, and 10d more for each keepsake on the mantel, paid at once. Canceling returns
   half of what was paid, whatever the price is by then. It's too late on the day or the day before.
 - An `invite` is refused for the first of these: its wording, a guest who was never served, one who
-  is already booked, tomorrow, a day that's taken, and the price. The guest comes before the day, and
-  both are whole words.
+  is already booked, tomorrow, a day that's taken, and the price. The guest comes before the day,
+  and both are whole words.
 - The host comes once, at their usual hour, wanting three times their usual bowls. Nobody else's
   coming changes. Parties of the same hour are served in the guest book's order, host or not.
-- A host may go short or hungry, with no refund. For renown a feast counts as three parties in a row,
-  even if it's turned away. A delight at a feast counts as three, and nobody gives a second keepsake.
+- A host may go short or hungry, with no refund. For renown a feast counts as three parties in a
+  row, even if it's turned away. A delight at a feast counts as three, and nobody gives a second
+  keepsake.
 - `taste hob` gives the same warnings as `taste`, which are about the whole day. With a word that's
   no guest's name, it's an unknown command.
 - Each day one ware is half price, rounded down, and one is double. The rest drift by up to a fifth.

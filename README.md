@@ -26,6 +26,28 @@ A ware is named by three or more of its first letters, or by its whole name with
 means `buy`, and the amount may come before or after the name. `add 3 water` does what `water 3`
 does, and `embers`, `simmer` or `boil` alone sets that heat.
 
+## Feasts
+
+Once you've served a guest, you can stake money on them and a day, and cook toward it.
+
+    invite hob friday
+    feasts
+    cancel hob
+    taste hob
+
+`invite` books the next Friday, so today's weekday means a week from today, and tomorrow is too
+soon. Guests go by wren, anselm, hob, tansy, odile, pip, marl, brask, yusra, gudrun, quill and fen.
+Names and weekdays are whole words, in any case. A guest can have one feast booked, and so can a
+day. It costs 30d, and 10d more for each keepsake on the mantel, paid at once.
+
+`feasts` lists the bookings and today's price, and the morning page lists the bookings too. `cancel`
+returns half of what you paid, unless the feast is today or tomorrow. `taste hob` forecasts the
+first bowl of anyone who's on the road today, host or not.
+
+The host comes at their usual hour, wanting three times their usual bowls, and judges and pays as on
+any day. They may go short or hungry, and there's no refund. For renown a feast counts as three
+parties, and a delight at one wins the keepsake at once.
+
 ## What's proved
 
 These hold for every call that returns, on any day of any game. They're about the state of the game,
@@ -56,9 +78,10 @@ and stop short of the text that describes it.
   and takes 0d, 5d or 12d for wood. You can always open on embers, and are never in debt.
 
 **Guests**
-- Three parties come, and one more for each 20 points of renown. Each is served or turned away, and
-  none goes short while the pot can spare a bowl.
-- Renown starts at 20 and never passes 96, so seven parties are the most that come in play.
+- Three parties come, and one more for each 20 points of renown, and a host who isn't among them.
+  Each is served or turned away, and none goes short while the pot can spare a bowl.
+- Renown starts at 20 and never passes 96, so seven parties are the most that come in play, or eight
+  with a feast.
 - A bowl is raw once a twentieth of it is, and a favorite counts once 3% of it is that, tender.
 - A guest notices what they love or hate from a level of 15, finds it strong from 30, and minds a
   bowl that's two steps too thick or thin. Working out levels and thickness is only tested.
@@ -68,31 +91,50 @@ and stop short of the text that describes it.
   but not overpowering, they don't notice what they hate, and it has no fault that anyone would find.
   What counts as burnt or as a fault, and the rest of the scoring, is only tested.
 - Delighting every party never lowers renown, and disgusting every party never raises it.
-- A keepsake comes at a guest's third delight, and at no other time.
+- A keepsake comes at a guest's third delight, and at no other time. A delight at a feast counts as
+  three.
+
+**Feasts**
+- A feast costs 30d and 10d for each keepsake, and is booked for two to seven days ahead. It's
+  refused only if the guest was never served, the guest or the day is booked, it's tomorrow or it
+  costs more than you have. A refusal changes nothing. Which reason is given is only tested.
+- A booking stays until it's canceled or its day is played, and that day is never skipped. Then the
+  host comes exactly once, wanting three times their usual bowls, and nobody else's coming changes.
+  No feast is held that wasn't booked.
+- Canceling returns half of what was paid for that feast, and leaves the others. It's refused only
+  if there's no such feast, or it's today or tomorrow.
+- A host pays for each bowl by the same verdict as on any other day.
 
 **Commands**
 - Looking at something changes nothing, and a move does what was asked and no more. The heat stays
   as it was set.
 
 The compiler also checks that a verdict can depend only on the guest and the bowl, that tastes are
-constants, and that the program buys, waters, sets the heat and opens only in answer to the command
-that it last read.
+constants, and that the program buys, waters, sets the heat, invites, cancels and opens only in
+answer to the command that it last read.
 
 ## What's checked at run time
 
 Arithmetic is checked for overflow. A saved game is checked as it's read: no field is missing or
 unknown, the pot holds 4 to 40 liters, nothing in it is from a later day, and the day, the purse and
-the burns are under ten billion. There's no checksum, so a changed digit may go unnoticed.
+the burns are under ten billion. Each booking is for a guest who has been served, on a day from
+today to a week ahead, at today's price or a lower one that feasts have had, and no guest or day has
+two. There's no checksum, so a changed digit may go unnoticed. So may a lost booking, or the loss of
+the whole list, which is left out when it's empty.
 
 ## What's only tested
 
 - Flavors, thickness and scoring are compared with a plain version, and so are the bowls and burns of
   hundred-day games.
-- How far verdicts move renown, which travelers come, and reading commands.
+- How far verdicts move renown, that a feast moves it three times, which travelers come and in what
+  order, and reading commands.
+- Games of many feasts are compared with a plain ledger of the bookings, the replies, the purse,
+  renown and keepsakes.
 - All of the printed text, including that the prices on the board are the ones charged, that the
   printed payments add up to the purse, and that a guest names the right day's cooking.
 - The forecast's figures, marks and warnings, and the morning page, are compared with the day that's
-  then played, in carelessly kept inns. The almanac's times are compared with a real pot.
+  then played, in carelessly kept inns, with feasts and without. So is `taste hob`. The almanac's
+  times are compared with a real pot.
 - That the program carries out each line once, and saves each move before showing it. Saving is
   tested against crashes, damaged files and two players at once.
 - Simple robot innkeepers show that care pays, and that every guest can be won.
