@@ -1,7 +1,9 @@
 # Notes
 
 ## Open questions
-None.
+- Should `shut` be allowed on the day of a feast? The ticket doesn't mention feasts. Passing that day
+  would lose a feast that's paid for, against rule 11, and by then it's too late to cancel. So for
+  now it's refused, and the player has to open. If it should be allowed, what becomes of the feast?
 
 ## Rules that must always hold
 1. A bowl takes the same share of everything in my pot, give or take rounding, and what's in the
@@ -14,9 +16,11 @@ None.
 6. My pot never empties, and never overflows.
 7. I pay the posted price, I get every penny that my guests pay, and I'm never in debt.
 8. A line that's refused changes nothing.
-9. What the forecast and the morning page tell me is true of the day that I then play.
+9. What the forecast and the morning page tell me is true of the day that I then play, if I open.
 10. My saved inn still opens.
 11. Every feast that I pay for is either held once, on its day, or canceled for half of what I paid.
+12. On a shut day, nothing leaves my pot but steam.
+13. A shut day cooks everything for just as long as an open one.
 
 ## Other rules that a player would notice
 - The game never ends, and an inn can't go under.
@@ -26,15 +30,19 @@ None.
 - "Oldest from", in the evening's list and in `pot`, is the oldest day whose purchases of that
   ingredient still weigh a gram or more together. Gran's day counts as a day. If no day has a gram
   left, it's the oldest that has any.
-- The inn is open from 6 am to 10 pm at the chosen heat, and is on embers overnight. The heat stays
-  as it was set until it's changed.
+- The day runs from 6 am to 10 pm at the chosen heat, open or shut, and the night is on embers. The
+  heat stays as it was set until it's changed.
 - The almanac's hours are by the clock, from 6 am, with the day at a simmer and the night on embers.
   Its days are right to within a day.
 - What's bought goes straight into the pot. There's no larder, and no undo. Tasting takes nothing.
 - A `buy` or `add` whose next or last word is `water` is an order for water, and any other words are
   its amount. So `add some water` is asked for whole liters. Water and Gran's stock aren't wares, and
   have no plural.
-- Wood is paid for on opening: nothing for embers, 5d for a simmer and 12d for a boil.
+- Wood is paid for on `open` or `shut`: nothing for embers, 5d for a simmer and 12d for a boil.
+- On a shut day travelers pass by, and aren't turned away, so renown and the guest book don't change.
+  Nor do the bookings, or tomorrow's prices and travelers. Any number of days running can be shut.
+- `shut` is refused for the first of these: more words after it, wood that can't be paid for, and a
+  feast today.
 - A thick stew burns at a boil, and a stodgy or dry one at a simmer too. The burnt taste stays with
   whatever was in the pot then.
 - A guest judges their party's first bowl, and pays 1d, 2d, 3d, 4d or 6d for each bowl by that
