@@ -60,6 +60,7 @@ fn refusal_line(inn: Inn, refusal: Refusal) -> Text {
     :day_taken(weekday) => "{weekday.label} is already taken."
     :not_booked(guest) => "{guest.label} has no feast booked."
     :set_out(guest) => "{guest.label} has already set out."
+    :feast_today(host) => "You can't shut today: {host.label} is coming for a feast."
   })
 }
 

@@ -37,11 +37,12 @@ pub type Inn {
     if old @renown <= 96 { @renown <= 96 }
   }
 
-  // Until the doors open, no time passes, nothing is earned, and nothing leaves the pot.
-  claim every method except [open] {
+  // Until the doors open, nobody has anything to say of the inn.
+  claim every method except [open] { @renown == old @renown and identical(@book, old @book) }
+
+  // Until the day is played, no time passes, and nothing leaves the pot.
+  claim every method except [open, shut] {
     @day == old @day
-      and @renown == old @renown
-      and identical(@book, old @book)
       and @pot.stew.water >= old @pot.stew.water
       and @pot.stew.batches.starts_with(old @pot.stew.batches)
   }
@@ -60,6 +61,7 @@ pub type Refusal =
   | day_taken(Weekday)
   | not_booked(Guest)
   | set_out(Guest)
+  | feast_today(Guest)
 
 pub fn Inn.new(seed: u64) -> Inn {
   claim result.renown == 20
@@ -204,7 +206,7 @@ pub data Evening {
 pub fn Inn.open(edit self) -> Evening {
   spec was = old self
 
-  // Only the price of wood can keep the doors shut, so embers always open them.
+  // Only the price of wood can stop the doors from opening, so embers always open them.
   claim fails == (hearth.firewood(was.heat) > was.purse)
   claim if was.heat == :embers { succeeds }
   claim if fails { identical(self, was) }
@@ -272,4 +274,50 @@ pub fn Inn.open(edit self) -> Evening {
   @diary.value.strike_out(@day)
   @day += 1
   Evening { day, service: served, firewood, renown_before, left, keepsakes_from }
+}
+
+// Passes the day and the night with the doors shut, as far as the next morning.
+pub fn Inn.shut(edit self) -> Evening {
+  spec was = old self
+
+  // A feast that's paid for has to be held, and on its day it's too late to cancel.
+  claim fails
+    == (hearth.firewood(was.heat) > was.purse or was.feasts().any(feast => feast.day == was.day))
+  claim if fails { identical(self, was) }
+
+  // The wood is paid for and a day goes by. Nobody comes, and nothing else changes but the pot.
+  claim if succeeds {
+    result.firewood == hearth.firewood(was.heat)
+      and result.service == Service { caught_at: result.service.caught_at }
+      and identical(self, Inn {
+        ..was,
+        day: was.day + 1,
+        purse: was.purse - result.firewood,
+        pot: @pot,
+      })
+  }
+
+  // The pot cooks, steams and may burn as on any day.
+  claim if succeeds {
+    service.has_served(was.pot.stew, result.left, was.heat, hours: 16, visits: [])
+      and service.shows_burn(was.pot.stew, result.left, result.service.caught_at is not none)
+      and has_stewed(result.left, @pot.stew, :embers, hours: 8, burning: 0)
+  }
+
+  // Every milligram of every purchase is still there in the morning.
+  claim @pot.stew.batches.size == was.pot.stew.batches.size
+  claim every at, batch in was.pot.stew.batches { @pot.stew.batches[at].amount == batch.amount }
+
+  firewood = hearth.firewood(@heat)
+  if firewood > @purse { fail Refusal.too_dear(firewood) }
+  if @host_on(@day) is some(host) { fail Refusal.feast_today(host) }
+
+  quiet = service.run(edit @pot, @heat, expected: [], host: none)
+  left = copy @pot.stew
+  day = @day
+  @purse -= firewood
+
+  hearth.pass_the_night(edit @pot)
+  @day += 1
+  Evening { day, service: quiet, firewood, renown_before: @renown, left, keepsakes_from: [] }
 }

@@ -62,13 +62,14 @@ test "today's cheap turnips are still shaping the flavor next week" (seed: u64) 
   expect taste.main_source(stew, :earthy) is some(Batch { ingredient: :turnips, day: 1, .. })
 }
 
-test "a day is sixteen hours at the chosen heat, and eight on embers" {
+test "a day is sixteen hours at the chosen heat, and eight on embers, open or shut" {
   (heat, by_closing, by_dawn) =
     each((Heat.embers, 16, 24), (Heat.simmer, 32, 40), (Heat.boil, 64, 72))
   var inn = Inn.new(7)
   inn.buy(:bones, 1)
   inn.set_heat(heat)
-  expect inn.open().left.batches.last()?.cooked == by_closing
+  evening = if each(false, true) { inn.shut() } else { inn.open() }
+  expect evening.left.batches.last()?.cooked == by_closing
   expect inn.pot.stew.batches.last()?.cooked == by_dawn
 }
 
@@ -191,4 +192,36 @@ test "a feast can be canceled until the day before, and the others stand" {
 
   _ = inn.open()
   expect inn.cancel(:hob) fails :set_out(:hob)
+}
+
+test "shut days cost the wood and the steam, and leave renown and the guest book alone" {
+  (heat, wood, grams) = each((Heat.embers, 0, 600), (Heat.simmer, 5, 2600), (Heat.boil, 12, 8200))
+  var inn = well_known(7, purse: 2 * wood)
+  inn.set_heat(heat)
+  before = copy inn
+  for _ in 0..2 { _ = inn.shut() }
+  expect inn == Inn { ..before, day: 12, purse: 0, pot: inn.pot }
+  expect inn.pot.stew.water == before.pot.stew.water - 2 * grams * gram
+  expect inn.pot.stew.weight() == before.pot.stew.weight() - 2 * grams * gram
+}
+
+test "the doors can't be kept shut without the price of the wood" {
+  var inn = well_known(7, purse: 4)
+  expect inn.shut() fails :too_dear(5)
+  expect inn == well_known(7, purse: 4)
+}
+
+test "the doors can be shut until a feast and after it, but not on its day" {
+  var inn = well_known(7, purse: 100)
+  _ = inn.invite(:hob, :friday)
+  later = inn.invite(:fen, :sunday)
+  for _ in 0..2 { _ = inn.shut() }
+
+  before = copy inn
+  expect inn.shut() fails :feast_today(:hob)
+  expect inn == before
+  expect inn.open().service.host == :hob
+
+  _ = inn.shut()
+  expect inn.feasts() == [later]
 }
