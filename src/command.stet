@@ -13,6 +13,7 @@ pub type Command =
   | invite(Guest, Weekday)
   | cancel(Guest)
   | open
+  | shut
   | taste
   | taste_for(Guest)
   | almanac
@@ -85,6 +86,7 @@ pub fn parse(line: Str) -> Command? {
     ["cancel", name] => :cancel(Guest.from_name(name) else fail Mistake.bad_cancel)
     ["cancel", ..] => fail Mistake.bad_cancel
     ["open"] => :open
+    ["shut"] => :shut
     ["taste"] => :taste
     ["taste", name] if Guest.from_name(name) is some(guest) => :taste_for(guest)
     ["almanac"] => :almanac

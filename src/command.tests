@@ -18,7 +18,7 @@ test "a line that isn't quite clear is refused, since nothing can be undone" {
   expect parse(each("buy ba", "buy 2 gravel")) fails :unknown_ingredient
   expect parse(each("water", "water 0", "water -3", "water 2 3")) fails :bad_water
   expect parse(each("heat", "heat 11")) fails :bad_heat
-  expect parse("open sesame") fails :unknown_command
+  expect parse(each("open sesame", "shut up", "shut 2")) fails :unknown_command
 }
 
 expect parse("pick out the turnips") fails :picking_out
@@ -51,7 +51,7 @@ fn names_of(ingredient: Ingredient) -> List<Text> {
 
 // Every line that's a move, for amounts of 1 and 12, with what it does.
 fn moves() -> Map<Text, Command> {
-  var all: Map<Text, Command> = Map.of_pairs([("open", :open)])
+  var all: Map<Text, Command> = Map.of_pairs([("open", :open), ("shut", :shut)])
   for heat in Heat.all {
     all["heat {heat.name}"] = :heat(heat)
     all["{heat.name}"] = :heat(heat)
@@ -94,7 +94,8 @@ test "a word that's only close to a ware's name is refused" {
 
 test "no other line of up to four words is taken for a move" {
   vocabulary = [
-    "", "buy", "add", "water", "waters", "wat", "heat", "boil", "boils", "open", "eels", "0", "12",
+    "", "buy", "add", "water", "waters", "wat", "heat", "boil", "boils", "open", "shut", "eels",
+    "0", "12",
   ]
   known = moves()
   start = "{each(vocabulary)} {each(vocabulary)}"

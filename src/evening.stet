@@ -83,16 +83,22 @@ pub fn survivors(stew: Stew) -> Text {
     + "  in {words.volume(stew.water)} of water\n"
 }
 
+// Empty unless the stew caught.
+fn burn_note(evening: Evening) -> Text {
+  hour = evening.service.caught_at else return ""
+  paragraph(
+    "At {words.clock(hour)} you smell burning. The stew has too little water for this fire, and "
+      + "has caught on the bottom."
+  ) + "\n"
+}
+
+fn closing_list(evening: Evening) -> Text {
+  "\nStill in the pot at closing time:\n" + survivors(evening.left)
+}
+
 // `inn` is as it stands the next morning.
 pub fn page(evening: Evening, inn: Inn) -> Text {
-  var text = words.heading("{words.weekday(evening.day)}'s guests")
-  if evening.service.caught_at is some(hour) {
-    text += paragraph(
-      "At {words.clock(hour)} you smell burning. The stew has too little water for this fire, and "
-        + "has caught on the bottom."
-    ) + "\n"
-  }
-
+  var text = words.heading("{words.weekday(evening.day)}'s guests") + burn_note(evening)
   for turn, visit in evening.service.visits {
     text += visit_note(visit, evening.service.host, evening.day, turn) + "\n"
   }
@@ -108,5 +114,13 @@ pub fn page(evening: Evening, inn: Inn) -> Text {
     text += regulars.full_mantel + "\n"
   }
 
-  text + takings(evening, inn) + "\nStill in the pot at closing time:\n" + survivors(evening.left)
+  text + takings(evening, inn) + closing_list(evening)
+}
+
+// The same for a day with the doors shut.
+pub fn shut_page(evening: Evening, inn: Inn) -> Text {
+  words.heading("{words.weekday(evening.day)}, with the doors shut")
+    + burn_note(evening)
+    + paragraph("The road goes by. You spend {evening.firewood}d on wood, and have {inn.purse}d.")
+    + closing_list(evening)
 }

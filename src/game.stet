@@ -32,6 +32,8 @@ const help = """
   heat simmer     set the fire: embers (slow), simmer, or boil (fast, but it
                   steams away much water, and burns a thick stew)
   open            open the doors, and see the day through
+  shut            keep the doors shut, and let the pot cook until tomorrow.
+                  Wood costs the same. You can't shut on the day of a feast
   taste           how the stew is now, and how it will be at this heat
   taste hob       the same, with the bowl that one of today's guests will get
   pot             list what's in the pot
@@ -103,6 +105,18 @@ fn open(edit inn: Inn) -> Text {
   evening.page(closed, inn) + morning.page(inn)
 }
 
+fn shut(edit inn: Inn) -> Text {
+  closed = inn.shut() catch refusal {
+    return if refusal is :too_dear(_) {
+      morning.wood_warning(inn)
+    } else {
+      refusal_line(inn, refusal)
+    }
+  }
+
+  evening.shut_page(closed, inn) + morning.page(inn)
+}
+
 // What a command is meant to do to the inn. It's only for claims to compare `respond` with.
 fn after_command(take inn: Inn, command: Command) -> Inn {
   match command {
@@ -112,6 +126,7 @@ fn after_command(take inn: Inn, command: Command) -> Inn {
     :invite(host, weekday) => _ = inn.invite(host, weekday) catch _ { return inn }
     :cancel(host) => _ = inn.cancel(host) catch _ { return inn }
     :open => _ = inn.open() catch _ { return inn }
+    :shut => _ = inn.shut() catch _ { return inn }
     :taste | :taste_for(_) | :almanac | :guests | :feasts | :market | :pot | :help | :quit => {}
   }
 
@@ -121,7 +136,13 @@ fn after_command(take inn: Inn, command: Command) -> Inn {
 // The reply is whole lines.
 pub fn respond(edit inn: Inn, command: Command) -> Text {
   // Looking at something changes nothing, and a move does what was asked and no more.
-  claim if command is not :buy(_, _) | :water(_) | :heat(_) | :invite(_, _) | :cancel(_) | :open {
+  claim if command is not :buy(_, _)
+      | :water(_)
+      | :heat(_)
+      | :invite(_, _)
+      | :cancel(_)
+      | :open
+      | :shut {
     identical(inn, old inn)
   }
 
@@ -140,6 +161,7 @@ pub fn respond(edit inn: Inn, command: Command) -> Text {
     :invite(host, weekday) => invite(edit inn, host, weekday)
     :cancel(host) => cancel(edit inn, host)
     :open => open(edit inn)
+    :shut => shut(edit inn)
     :taste => tasting.page(inn) + morning.wood_warning(inn)
     :taste_for(guest) => taste_for(inn, guest)
     :almanac => almanac.page()

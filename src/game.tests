@@ -156,6 +156,7 @@ type Move =
   | taste(Guest)
   | look
   | open
+  | shut
 
 fn Move.lines(self) -> List<Text> {
   match self {
@@ -167,6 +168,7 @@ fn Move.lines(self) -> List<Text> {
     :taste(guest) => ["taste {guest.name}"]
     :look => ["taste", "feasts", "pot", "market", "guests", "almanac", "help"]
     :open => ["open"]
+    :shut => ["shut"]
   }
 }
 
@@ -217,6 +219,7 @@ test "a player who has spent the wood money is told at once" {
   expect respond(edit inn, :taste).ends_with(warning)
   expect respond(edit inn, :taste_for(:pip)).ends_with(warning)
   expect respond(edit inn, :open) == warning
+  expect respond(edit inn, :shut) == warning
   expect not respond(edit inn, :heat(:simmer)).contains("can't pay")
 }
 

@@ -27,6 +27,7 @@ claim never uses Inn.set_heat except [game.respond]
 claim never uses Inn.invite except [game.respond]
 claim never uses Inn.cancel except [game.respond]
 claim never uses Inn.open except [game.respond]
+claim never uses Inn.shut except [game.respond]
 
 // The program makes up no commands of its own.
 claim before game.respond(_, order) { last command.parse returned parsed and parsed == order }

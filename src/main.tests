@@ -120,7 +120,7 @@ test "whatever fails, the saved inn is from before the day or after it" with sce
     _ = run_command("inn --seed 7")
 
     // This compares the file itself. A command in `reads` would get the input too, and play a day.
-    check_all_or_nothing("inn", input: "open\n")
+    check_all_or_nothing("inn", input: each("open\n", "shut\n"))
   })
 }
 
@@ -128,7 +128,7 @@ const some_lines: List<Text> = [
   "buy 2 turnips", "buy barley", "buy 3 mutton", "water 7", "heat embers", "heat simmer",
   "heat boil", "taste", "guests", "pot", "market", "almanac", "help", "open", "open", "open",
   "open", "open", "invite pip friday", "invite hob monday", "invite fen friday", "cancel pip",
-  "feasts", "taste pip",
+  "feasts", "taste pip", "shut",
 ]
 
 test "each line is carried out once, and what's saved is the inn that was played" (seed: u64)
@@ -150,7 +150,7 @@ test "each line is carried out once, and what's saved is the inn that was played
 
 test "every kind of move is saved, even if it's the last" with scenarios {
   with_game(() => {
-    line = each("buy salt", "water 1", "heat boil", "open")
+    line = each("buy salt", "water 1", "heat boil", "open", "shut")
     var inn = Inn.new(7)
     _ = game.respond(edit inn, command.parse(line) else panic("the line isn't blank"))
     _ = run_command("inn --seed 7", input: line)
@@ -352,6 +352,8 @@ test "a line that's refused changes nothing" with scenarios {
       "embers 2",
       "heat simmers",
       "open",
+      "shut",
+      "shut up",
       "invite hob",
       "invite hob friday",
       "cancel",
@@ -709,5 +711,28 @@ test "a host who'll be turned away has no column, and costs three parties' renow
       Takings: 23d for 10 bowls, less 0d for wood. Purse: 205d. Renown: 29 (was 51).
 
       """)
+  })
+}
+
+test "a feast's day can't be shut, and wood that can't be paid for is mentioned first"
+    with scenarios {
+  with_game(() => {
+    write_older_save(`"day":6,"purse":41,"renown":20,"heat":"simmer"`, liters: 19, `[["brask",0]]`)
+    _ = carry_on("invite brask monday\nshut\nshut\n")
+    saved = read_file("inn") else panic("it was saved")
+    expect carry_on("shut\n")
+      == "You can't pay 5d for today's wood. Lower the heat: embers are free.\n"
+    expect read_file("inn") == saved
+
+    _ = carry_on("embers\n")
+    expect carry_on("shut\n") == "You can't shut today: Sergeant Brask is coming for a feast.\n"
+    expect read_file("inn") == saved.replace("simmer", "embers")
+    expect carry_on("open\n").contains("5 pm: Sergeant Brask, at the head of a feast\n")
+  })
+}
+
+test "the help explains shutting" with scenarios {
+  with_game(() => {
+    expect replies("help\n").contains("\nshut            keep the doors shut")
   })
 }
