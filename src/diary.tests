@@ -74,6 +74,25 @@ fn expect_day(before: Inn, host: Guest?, evening: Evening, after: Inn) {
   expect (after.renown, after.purse) == (renown, before.purse + takings - evening.firewood)
 }
 
+// The day passes unless it has a feast, and only the wood is paid for.
+fn expect_shut(edit inn: Inn, host: Guest?) {
+  if host is some(guest) {
+    expect_reply(
+      edit inn,
+      "shut",
+      ("You can't shut today: {guest.label} is coming for a feast.", 0),
+    )
+    return
+  }
+
+  before = copy inn
+  wood = [0, 5, 12][Int(inn.heat)]
+  reply = game.respond(edit inn, :shut)
+  expect reply.contains("You spend {wood}d on wood, and have {before.purse - wood}d.")
+  expect (inn.day, inn.purse, inn.renown) == (before.day + 1, before.purse - wood, before.renown)
+  expect inn.book == before.book
+}
+
 // It's well enough off to fill the week, and a few guests are one delight from a keepsake.
 fn rich_inn(seed: u64) -> Inn {
   json.decode_saved<Inn>(
@@ -88,6 +107,7 @@ fn rich_inn(seed: u64) -> Inn {
 test "every feast that's paid for is held once on its day, or canceled for half" (seed: u64) {
   set_time_limit(120s)
   var inn = rich_inn(seed), ledger = Ledger {}, rng = random.new(seed)
+  shuts = each(false, true)
   for _ in 0..60 {
     for _ in 0..3 {
       (guest, weekday) = (Guest.all[rng.below(12)], weekdays[rng.below(7)])
@@ -101,8 +121,11 @@ test "every feast that's paid for is held once on its day, or canceled for half"
     careless.prepare(edit inn, edit rng)
     before = copy inn
     host = Guest.all.first_where(guest => ledger.booked.get(guest)?.0 == inn.day)
-    evening = inn.open()
-    expect_day(before, host, evening, inn)
+    if shuts and rng.below(2) == 0 { expect_shut(edit inn, host) }
+    if inn.day == before.day {
+      evening = inn.open()
+      expect_day(before, host, evening, inn)
+    }
 
     ledger.booked.retain((guest, _) => host != guest)
     inn = json.decode_saved<Inn>(json.encode(inn))

@@ -75,12 +75,12 @@ test "a day is sixteen hours at the chosen heat, and eight on embers, open or sh
 
 // A day and a night as NOTES.md gives them, written plainly. Returns the bowls that are served,
 // and the hour at which the stew first burns.
-fn plain_day(edit stewing: Pot, inn: Inn) -> (List<Stew>, Int?) {
+fn plain_day(edit stewing: Pot, inn: Inn, is_shut: Bool) -> (List<Stew>, Int?) {
   travelers = road.travelers(inn.seed, inn.day, inn.renown)
   expected = Guest.all.filter(each => travelers.has(each) or careless.is_host(inn, each, inn.day))
   var bowls = List<Stew>(), burning = List<Int>()
   for hour in 6..30 {
-    for guest in expected.filter(each => each.hour == hour) {
+    for guest in expected.filter(each => each.hour == hour and not is_shut) {
       for _ in 0..careless.bowls_for(inn, guest) {
         if stewing.stew.weight() >= 4400 * gram { bowls.push(stewing.ladle()) }
       }
@@ -104,15 +104,16 @@ fn plain_day(edit stewing: Pot, inn: Inn) -> (List<Stew>, Int?) {
 test "a careless hundred days go as the plain version says" (seed: u64) {
   set_time_limit(120s)
   var inn = Inn.new(seed), rng = random.new(seed)
-  gives_feasts = each(false, true)
+  (gives_feasts, shuts) = each((false, false), (true, false), (true, true))
   for _ in 0..100 {
     if gives_feasts { careless.plan_feasts(edit inn, edit rng) }
     careless.prepare(edit inn, edit rng)
 
     var plain = copy inn.pot
-    (bowls, caught_at) = plain_day(edit plain, inn)
+    is_shut = shuts and inn.host_on(inn.day) is none and rng.below(3) == 0
+    (bowls, caught_at) = plain_day(edit plain, inn, is_shut)
     (day, renown) = (inn.day, inn.renown)
-    evening = inn.open()
+    evening = if is_shut { inn.shut() } else { inn.open() }
     expect evening.service.visits.flat_map(visit => visit.bowls) == bowls
     expect evening.service.caught_at == caught_at
     expect (evening.day, evening.renown_before) == (day, renown)
@@ -224,4 +225,27 @@ test "the doors can be shut until a feast and after it, but not on its day" {
 
   _ = inn.shut()
   expect inn.feasts() == [later]
+}
+
+test "a shut day cooks as long as an open one, and leads to the same prices and travelers" (
+  seed: u64,
+) {
+  set_time_limit(120s)
+  for before in careless.mornings(seed).filter(inn => inn.host_on(inn.day) is none) {
+    var quiet = copy before, busy = copy before
+    _ = quiet.shut()
+    left = busy.open().left.batches
+    expect quiet.pot.stew.batches.map(batch => batch.amount)
+      == before.pot.stew.batches.map(batch => batch.amount)
+
+    // Opening may finish a batch, which is then gone by morning.
+    var cooked = List<Size>()
+    for at, batch in quiet.pot.stew.batches {
+      if left[at].amount > 0 { cooked.push(batch.cooked) }
+    }
+
+    expect cooked == busy.pot.stew.batches.map(batch => batch.cooked)
+    expect quiet.expected() == Inn { ..busy, renown: before.renown }.expected()
+    expect market.offers(quiet.seed, quiet.day) == market.offers(busy.seed, busy.day)
+  }
 }

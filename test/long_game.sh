@@ -43,3 +43,14 @@ test "$booked" -gt 500
 test "$(grep -c ', at the head of a feast$' feasted)" -eq "$booked"
 tail -n 2 feasted | grep -q '^No feast is booked'
 awk 'length > 78 { print; bad = 1 } END { exit bad }' feasted
+
+# After five years with the doors shut, all that was bought is there, and the pot isn't empty.
+awk 'BEGIN {
+  print "buy 3 bones"
+  print "heat embers"
+  for (day = 0; day < 1826; day++) print "shut"
+}' | "$PROGRAM" --seed 7 | tail -n 45 > quiet
+grep -q 'morning, day 1827 ' quiet
+grep -q '^The road goes by. You spend 0d on wood, and have 7d.$' quiet
+grep -q '^  bones  *-  *-  *3.0 kg   day 1$' quiet
+grep -q '^The pot holds 11.0 L ' quiet
