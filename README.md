@@ -26,6 +26,14 @@ A ware is named by three or more of its first letters, or by its whole name with
 means `buy`, and the amount may come before or after the name. `add 3 water` does what `water 3`
 does, and `embers`, `simmer` or `boil` alone sets that heat.
 
+## Keeping the doors shut
+
+If the stew isn't fit to serve yet, `shut` passes the day without opening. Nobody is served and
+nothing is earned. Travelers just pass by, so renown and the guest book stay as they were. The pot
+cooks, steams and may burn as on any day, and wood costs the same. You can shut for as many days
+running as you like, but not on the day of a feast. `taste` still forecasts the day as it would go
+if you opened.
+
 ## Feasts
 
 Once you've served a guest, you can stake money on them and a day, and cook toward it.
@@ -61,9 +69,9 @@ and stop short of the text that describes it.
   to the next morning nothing is added, and whatever is gone went out in a guest's bowl or was steam.
 - Steam is only water, and is the heat's own amount for each hour, unless the pot is dry or down to
   4 liters.
-- Everything cooks for 16 hours at the chosen heat and 8 on embers, and never goes back a stage. The
-  times for each ingredient, and the pace and steam of each heat, come from tables that are only
-  tested.
+- Open or shut, everything cooks for 16 hours at the chosen heat and 8 on embers, and never goes back
+  a stage. The times for each ingredient, and the pace and steam of each heat, come from tables that
+  are only tested.
 - An hour at a boil burns a thick stew, and at a simmer or a boil a stodgy or dry one. Nothing else
   does, and no burn is ever lost. How much of that same day's burning is in a bowl is only tested.
 - An ingredient is dated by the oldest day whose purchases still weigh a gram together, or else by
@@ -78,8 +86,8 @@ and stop short of the text that describes it.
   and takes 0d, 5d or 12d for wood. You can always open on embers, and are never in debt.
 
 **Guests**
-- Three parties come, and one more for each 20 points of renown, and a host who isn't among them.
-  Each is served or turned away, and none goes short while the pot can spare a bowl.
+- On an open day three parties come, and one more for each 20 points of renown, and a host who isn't
+  among them. Each is served or turned away, and none goes short while the pot can spare a bowl.
 - Renown starts at 20 and never passes 96, so seven parties are the most that come in play, or eight
   with a feast.
 - A bowl is raw once a twentieth of it is, and a favorite counts once 3% of it is that, tender.
@@ -105,13 +113,20 @@ and stop short of the text that describes it.
   if there's no such feast, or it's today or tomorrow.
 - A host pays for each bowl by the same verdict as on any other day.
 
+**Shut days**
+- Nothing leaves the pot but steam. Every milligram of every purchase is there the next morning.
+- One day passes, and its wood is paid for. Nobody is served or turned away, nothing is earned, and
+  renown, the guest book and the bookings stay as they were.
+- Shutting is refused only if the wood costs more than you have, or a feast is booked for today, and
+  then always. A refusal changes nothing. Which reason is given is only tested.
+
 **Commands**
 - Looking at something changes nothing, and a move does what was asked and no more. The heat stays
   as it was set.
 
 The compiler also checks that a verdict can depend only on the guest and the bowl, that tastes are
-constants, and that the program buys, waters, sets the heat, invites, cancels and opens only in
-answer to the command that it last read.
+constants, and that the program buys, waters, sets the heat, invites, cancels, opens and shuts only
+in answer to the command that it last read.
 
 ## What's checked at run time
 
@@ -125,7 +140,9 @@ the whole list, which is left out when it's empty.
 ## What's only tested
 
 - Flavors, thickness and scoring are compared with a plain version, and so are the bowls and burns of
-  hundred-day games.
+  hundred-day games, with shut days and without.
+- A shut day is compared with the same day opened, for its cooking and for tomorrow's prices and
+  travelers.
 - How far verdicts move renown, that a feast moves it three times, which travelers come and in what
   order, and reading commands.
 - Games of many feasts are compared with a plain ledger of the bookings, the replies, the purse,
@@ -133,8 +150,8 @@ the whole list, which is left out when it's empty.
 - All of the printed text, including that the prices on the board are the ones charged, that the
   printed payments add up to the purse, and that a guest names the right day's cooking.
 - The forecast's figures, marks and warnings, and the morning page, are compared with the day that's
-  then played, in carelessly kept inns, with feasts and without. So is `taste hob`. The almanac's
-  times are compared with a real pot.
+  then played with the doors open, in carelessly kept inns, with feasts and without. So is
+  `taste hob`. The almanac's times are compared with a real pot.
 - That the program carries out each line once, and saves each move before showing it. Saving is
   tested against crashes, damaged files and two players at once.
 - Simple robot innkeepers show that care pays, and that every guest can be won.
