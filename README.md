@@ -58,43 +58,46 @@ parties, and a delight at one wins the keepsake at once.
 
 ## What's proved
 
-These hold for every call that returns, on any day of any game. They're about the state of the game,
-and stop short of the text that describes it.
+These hold after every move that finishes, on any day of any game. They're about what happens in
+the inn. Reading what you type, the text that's printed (the forecast and the reason for a refusal
+included), and saving and loading are only tested. So are the tables of cooking times, heats and
+usual prices, and working out a stew's flavor levels and thickness.
 
 **The pot**
 - It always holds from 4 to 40 liters.
-- Every bowl that a guest gets weighs exactly 400 g. It has the same share of the water and of every
-  purchase, to within a milligram, of the pot as it stood when they came.
+- Every bowl that a guest gets weighs exactly 400 g. It takes the same share of the water and of
+  every purchase that's in the pot when it's ladled, to within a milligram.
 - Nothing can be picked back out. Buying, watering and setting the heat remove nothing. From opening
   to the next morning nothing is added, and whatever is gone went out in a guest's bowl or was steam.
 - Steam is only water, and is the heat's own amount for each hour, unless the pot is dry or down to
   4 liters.
 - Open or shut, everything cooks for 16 hours at the chosen heat and 8 on embers, and never goes back
-  a stage. The times for each ingredient, and the pace and steam of each heat, come from tables that
-  are only tested.
-- An hour at a boil burns a thick stew, and at a simmer or a boil a stodgy or dry one. Nothing else
-  does, and no burn is ever lost. How much of that same day's burning is in a bowl is only tested.
-- An ingredient is dated by the oldest day whose purchases still weigh a gram together, or else by
-  the oldest of all. Gathering what's left of each ingredient, and printing its row, is only tested.
+  a stage.
+- A thick stew burns at a boil, and a stodgy or dry one at a simmer too. Nothing else burns it.
+  Whatever was in the pot then keeps the burn. How burnt a bowl tastes is only tested.
+- "Oldest from" is the oldest day whose purchases of that ingredient still weigh a gram together. If
+  no day's do, it's the oldest of all. Finding those purchases in the pot is only tested.
 
 **Money**
 - A purchase costs the market's price for the day, and is refused only if it isn't for sale, won't
   fit or costs more than you have. A refusal changes nothing.
 - Every ware is on sale each day. One is half its usual price, one is double, and the rest are
-  within a fifth, all to the penny.
-- A day adds 1d, 2d, 3d, 4d or 6d to the purse for each bowl, by the verdict on the party's first,
-  and takes 0d, 5d or 12d for wood. You can always open on embers, and are never in debt.
+  within a fifth of it, before rounding to whole pence.
+- A party pays 1d, 2d, 3d, 4d or 6d a bowl, by the verdict on its first bowl, and it all goes into
+  your purse. A day's wood costs 0d, 5d or 12d. You can always open on embers, and are never in debt.
 
 **Guests**
-- On an open day three parties come, and one more for each 20 points of renown, and a host who isn't
-  among them. Each is served or turned away, and none goes short while the pot can spare a bowl.
+- On an open day three parties come, and one more for each 20 points of renown. A feast's host comes
+  too, if not among them. Each is served or turned away, and none goes short while the pot can spare
+  a bowl.
 - Renown starts at 20 and never passes 96, so seven parties are the most that come in play, or eight
   with a feast.
-- A bowl is raw once a twentieth of it is, and a favorite counts once 3% of it is that, tender.
+- A bowl counts as raw once a twentieth of it is raw. A guest's favorite counts once 3% of the bowl
+  is that ingredient, tender.
 - A guest notices what they love or hate from a level of 15, finds it strong from 30, and minds a
-  bowl that's two steps too thick or thin. Working out levels and thickness is only tested.
-- A raw or burnt bowl leaves nobody content, and nobody is delighted unless they notice what they
-  love and what they hate isn't strong.
+  bowl that's two steps too thick or thin.
+- A raw or burnt bowl leaves a guest unimpressed or disgusted. Nobody is delighted if they don't
+  notice what they love, or if what they hate is strong.
 - A bowl does delight a guest if it has their favorite and their thickness, what they love is strong
   but not overpowering, they don't notice what they hate, and it has no fault that anyone would find.
   What counts as burnt or as a fault, and the rest of the scoring, is only tested.
@@ -105,7 +108,7 @@ and stop short of the text that describes it.
 **Feasts**
 - A feast costs 30d and 10d for each keepsake, and is booked for two to seven days ahead. It's
   refused only if the guest was never served, the guest or the day is booked, it's tomorrow or it
-  costs more than you have. A refusal changes nothing. Which reason is given is only tested.
+  costs more than you have. A refusal changes nothing.
 - A booking stays until it's canceled or its day is played, and that day is never skipped. Then the
   host comes exactly once, wanting three times their usual bowls, and nobody else's coming changes.
   No feast is held that wasn't booked.
@@ -117,12 +120,12 @@ and stop short of the text that describes it.
 - Nothing leaves the pot but steam. Every milligram of every purchase is there the next morning.
 - One day passes, and its wood is paid for. Nobody is served or turned away, nothing is earned, and
   renown, the guest book and the bookings stay as they were.
-- Shutting is refused only if the wood costs more than you have, or a feast is booked for today, and
-  then always. A refusal changes nothing. Which reason is given is only tested.
+- Shutting is refused if the wood costs more than you have or a feast is booked for today, and at no
+  other time. A refusal changes nothing.
 
 **Commands**
-- Looking at something changes nothing, and a move does what was asked and no more. The heat stays
-  as it was set.
+- Looking at something changes nothing. Once a command has been read, it makes that move and no
+  other. The heat stays as it was set.
 
 The compiler also checks that a verdict can depend only on the guest and the bowl, that tastes are
 constants, and that the program buys, waters, sets the heat, invites, cancels, opens and shuts only
