@@ -1099,3 +1099,77 @@ test "a shut day stops at the dregs, and can take the last penny" with scenarios
       """
   })
 }
+
+// The pot is so low that an open day ladles it down to the dregs, where it stops thickening.
+const run_low = "open\nopen\nopen\nwater 1\n"
+
+test "the forecast warns of a burn that only shutting would bring" with scenarios {
+  with_game(() => {
+    _ = carry_on(run_low)
+    expect carry_on("taste\n") == """
+      You taste it, and think ahead to the first guest and the last.
+                         now          1 pm      tomorrow
+        savory            39 **         47 **         51 **
+        sweet             17 *          21 *          23 *
+        earthy             5             7             7
+        sour               0             0             0
+        herby              3             4             4
+        fiery              0             0             0
+        salty             23 *          28 *          30 **
+        bitter             0             0             0
+        body        thick 43      thick 52      thick 57
+        raw                0%            0%            0%
+        tender             0%            0%            0%
+        (* noticeable, ** strong, *** overpowering)
+      There won't be enough to go round.
+      If you shut, it will catch and burn by 5 pm.
+
+      """
+    expect carry_on("shut\n").contains("\nAt 5 pm you smell burning.")
+  })
+}
+
+test "shutting isn't warned of if opening burns too, or if neither does" with scenarios {
+  with_game(() => {
+    _ = carry_on(run_low)
+    expect carry_on("boil\ntaste\n").ends_with("""
+        (* noticeable, ** strong, *** overpowering)
+      It will catch and burn by 6 am. Thin it, or lower the heat.
+      There won't be enough to go round.
+
+      """)
+    expect carry_on("simmer\nwater 1\ntaste\n")
+      .ends_with("overpowering)\nThere won't be enough to go round.\n")
+    expect not carry_on("shut\n").contains("burning")
+  })
+}
+
+test "the warning about shutting comes before the one about wood" with scenarios {
+  with_game(() => {
+    _ = carry_on(run_low)
+    saved = read_file("inn") else panic("it was saved")
+    write_file("inn", saved.replace(`"purse":128`, `"purse":4`))
+    expect carry_on(each("taste\n", "taste tansy\n")).ends_with("""
+      There won't be enough to go round.
+      If you shut, it will catch and burn by 5 pm.
+      You can't pay 5d for today's wood. Lower the heat: embers are free.
+
+      """)
+    expect carry_on("embers\ntaste\n")
+      .ends_with("overpowering)\nThere won't be enough to go round.\n")
+  })
+}
+
+test "shutting isn't warned of on the day of a feast" with scenarios {
+  with_game(() => {
+    _ = carry_on(run_low)
+    saved = read_file("inn") else panic("it was saved")
+    write_file("inn", saved.replace("]]}}", `]]},"feasts":[{"host":"gudrun","day":4,"paid":30}]}`))
+    expect carry_on("taste\nshut\n").ends_with("""
+        (* noticeable, ** strong, *** overpowering)
+      There won't be enough to go round.
+      You can't shut today: Gudrun the drover is coming for a feast.
+
+      """)
+  })
+}
