@@ -1,9 +1,11 @@
 // Inns that are kept at random, so that they burn, run dry and serve raw food, even at feasts.
+import json
 import random
 import ./guests { Guest }
 import ./inn { Inn }
 import ./pantry { Ingredient }
 import ./pot { Heat }
+import ./taste
 import ./week { Weekday }
 
 // A morning's work, after which the inn can always open.
@@ -36,6 +38,36 @@ pub fn mornings(seed: u64) -> List<Inn> {
       all.push(inn)
       _ = inn.open()
     }
+  }
+
+  all
+}
+
+// It's well enough off to fill the week, and a few guests are one delight from a keepsake.
+pub fn rich_inn(seed: u64) -> Inn {
+  json.decode_saved<Inn>(
+    json.encode(Inn.new(seed))
+      .replace(`"purse":40`, `"purse":1500`)
+      .replace(`"entries":[]`, `"entries":[["pip",2],["hob",2],["anselm",2],["fen",3]]`)
+  ) catch _ {
+    panic("it's a playable inn")
+  }
+}
+
+// An inn whose stew is kept low and on the edge of burning, on each of forty days. That's where an
+// open day and a shut one differ most.
+pub fn low_mornings(seed: u64) -> List<Inn> {
+  var all = List<Inn>(), inn = rich_inn(seed), rng = random.new(seed)
+  for _ in 0..40 {
+    if rng.below(3) == 0 { plan_feasts(edit inn, edit rng) }
+    inn.add_water(rng.between(1, 2)) catch _ {}
+    if taste.body(inn.pot.stew) < 30 {
+      inn.buy(:potatoes, 1) catch _ {}
+    }
+
+    inn.set_heat(if taste.body(inn.pot.stew) < 40 and rng.below(2) == 0 { :boil } else { :simmer })
+    all.push(inn)
+    _ = inn.open()
   }
 
   all

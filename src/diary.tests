@@ -93,20 +93,9 @@ fn expect_shut(edit inn: Inn, host: Guest?) {
   expect inn.book == before.book
 }
 
-// It's well enough off to fill the week, and a few guests are one delight from a keepsake.
-fn rich_inn(seed: u64) -> Inn {
-  json.decode_saved<Inn>(
-    json.encode(Inn.new(seed))
-      .replace(`"purse":40`, `"purse":1500`)
-      .replace(`"entries":[]`, `"entries":[["pip",2],["hob",2],["anselm",2],["fen",3]]`)
-  ) catch _ {
-    panic("it's a playable inn")
-  }
-}
-
 test "every feast that's paid for is held once on its day, or canceled for half" (seed: u64) {
   set_time_limit(120s)
-  var inn = rich_inn(seed), ledger = Ledger {}, rng = random.new(seed)
+  var inn = careless.rich_inn(seed), ledger = Ledger {}, rng = random.new(seed)
   shuts = each(false, true)
   for _ in 0..60 {
     for _ in 0..3 {

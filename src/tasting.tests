@@ -1,4 +1,6 @@
 import ./careless
+import ./command { Command }
+import ./game
 import ./pantry { Ingredient, Stage }
 import ./plain_verdict { average, level, percent, too_much }
 import ./pot { Batch, Pot, gram, kilogram }
@@ -156,6 +158,12 @@ test "the faintest burn in any one column brings out the burnt row" {
   expect_chart_of(chart(samples).lines(), samples)
 }
 
+// The hour that `shut` reports, if it's allowed and the stew burns.
+fn burn_on_shutting(take inn: Inn) -> Size? {
+  closed = inn.shut() catch _ { return none }
+  closed.service.caught_at
+}
+
 // What the player should have been warned of, going by what happened.
 fn due_warnings(inn: Inn, day: Service) -> List<Text> {
   var due = List<Text>()
@@ -172,6 +180,10 @@ fn due_warnings(inn: Inn, day: Service) -> List<Text> {
     due.push("There won't be enough to go round.")
   }
 
+  if day.caught_at is none and burn_on_shutting(inn) is some(hour) {
+    due.push("If you shut, it will catch and burn by {words.clock(hour)}.")
+  }
+
   due
 }
 
@@ -183,12 +195,29 @@ fn raw_hours(day: Service) -> List<Size> {
 
 test "the forecast warns of just what then happens, and names the last raw bowl" (seed: u64) {
   set_time_limit(120s)
-  for before in careless.mornings(seed) {
+  for before in careless.mornings(seed) + careless.low_mornings(seed) {
     var inn = copy before
     day = inn.open().service
     forecast = page(before)
     below_the_key = forecast.cut_text("overpowering)\n").1 else panic("the key is always there")
     expect below_the_key.lines().map(line => "{line}") == due_warnings(before, day)
+  }
+}
+
+fn worst_burn(inn: Inn) -> Size {
+  inn.pot.stew.batches.map(batch => batch.scorched).max() else panic("Gran's stock is always there")
+}
+
+test "if tasting says nothing of burning, no way of passing the day burns the stew" (seed: u64) {
+  set_time_limit(120s)
+  for before in careless.low_mornings(seed) {
+    forecast = if before.day % 2 == 0 { page(before) } else { page(before, before.expected()[0]) }
+    if forecast.contains("catch and burn") { continue }
+    for way in [Command.open, Command.shut] {
+      var inn = copy before
+      expect not game.respond(edit inn, way).contains("burning")
+      expect worst_burn(inn) <= worst_burn(before)
+    }
   }
 }
 
@@ -226,6 +255,19 @@ test "careless inns meet every kind of day that the forecast has to tell of" {
   expect days.any(day => day.caught_at is not none)
   expect days.any(day => day.turned_away.is_empty() and day.caught_at is none)
   expect days.any(day => 1 < Set.of(raw_hours(day)).size and raw_hours(day).size < day.visits.size)
+}
+
+test "these inns burn only when opened, only when shut, both ways and neither" {
+  var seen = Set<(Bool, Bool)>()
+  for before in [u64(1), 2, 3].flat_map(
+    seed => careless.mornings(seed) + careless.low_mornings(seed)
+  ) {
+    var inn = copy before
+    if inn.host_on(inn.day) is not none { continue }
+    seen.add((inn.open().service.caught_at is not none, burn_on_shutting(before) is not none))
+  }
+
+  expect seen.size == 4
 }
 
 // Only about one day in seven has a feast, so this takes more inns.
