@@ -21,6 +21,8 @@
 11. Every feast that I pay for is either held once, on its day, or canceled for half of what I paid.
 12. On a shut day, nothing leaves my pot but steam.
 13. A shut day cooks everything for just as long as an open one.
+14. If `taste` says nothing of burning, the day that I then play doesn't burn the stew, whether I
+    open or shut.
 
 ## Other rules that a player would notice
 - The game never ends, and an inn can't go under.
@@ -68,8 +70,11 @@
 - A host may go short or hungry, with no refund. For renown a feast counts as three parties in a
   row, even if it's turned away. A delight at a feast counts as three, and nobody gives a second
   keepsake.
-- `taste hob` gives the same warnings as `taste`, which are about the whole day. With a word that's
-  no guest's name, it's an unknown command.
+- `taste hob` gives the same warnings as `taste`, which are about the whole day. For a guest who
+  isn't on the road it gives no forecast, and so no warnings. With a word that's no guest's name,
+  it's an unknown command.
+- The warning that shutting would burn the stew follows the other warnings, and comes before any
+  about wood. It's given even if the wood can't be paid for, but not on the day of a feast.
 - Each day one ware is half price, rounded down, and one is double. The rest drift by up to a fifth.
   On the first day, the cheap one is turnips.
 - The guest book shows only what a guest loves until they've been served.

@@ -31,8 +31,8 @@ does, and `embers`, `simmer` or `boil` alone sets that heat.
 If the stew isn't fit to serve yet, `shut` passes the day without opening. Nobody is served and
 nothing is earned. Travelers just pass by, so renown and the guest book stay as they were. The pot
 cooks, steams and may burn as on any day, and wood costs the same. You can shut for as many days
-running as you like, but not on the day of a feast. `taste` still forecasts the day as it would go
-if you opened.
+running as you like, but not on the day of a feast. `taste` forecasts the day as it would go if
+you opened, but also warns if the stew would burn only if you shut.
 
 ## Feasts
 
@@ -122,6 +122,8 @@ usual prices, and working out a stew's flavor levels and thickness.
   renown, the guest book and the bookings stay as they were.
 - Shutting is refused if the wood costs more than you have or a feast is booked for today, and at no
   other time. A refusal changes nothing.
+- A shut day burns the stew just when the forecast's trial of it does, and at the same hour. When
+  `taste` warns of that is only tested.
 
 **Commands**
 - Looking at something changes nothing. Once a command has been read, it makes that move and no
@@ -155,6 +157,8 @@ the whole list, which is left out when it's empty.
 - The forecast's figures, marks and warnings, and the morning page, are compared with the day that's
   then played with the doors open, in carelessly kept inns, with feasts and without. So is
   `taste hob`. The almanac's times are compared with a real pot.
+- When `taste` says nothing of burning, the day is played both open and shut, and burns neither way.
+  That's tried on pots that are kept low and on the edge of burning.
 - That the program carries out each line once, and saves each move before showing it. Saving is
   tested against crashes, damaged files and two players at once.
 - Simple robot innkeepers show that care pays, and that every guest can be won.

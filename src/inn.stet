@@ -276,6 +276,12 @@ pub fn Inn.open(edit self) -> Evening {
   Evening { day, service: served, firewood, renown_before, left, keepsakes_from }
 }
 
+// The hour at which the stew would first burn today, if nobody were served.
+pub fn Inn.catches_if_shut(self) -> Size? {
+  var trial_pot = copy @pot
+  service.run(edit trial_pot, @heat, expected: [], host: none).caught_at
+}
+
 // Passes the day and the night with the doors shut, as far as the next morning.
 pub fn Inn.shut(edit self) -> Evening {
   spec was = old self
@@ -303,6 +309,9 @@ pub fn Inn.shut(edit self) -> Evening {
       and service.shows_burn(was.pot.stew, result.left, result.service.caught_at is not none)
       and has_stewed(result.left, @pot.stew, :embers, hours: 8, burning: 0)
   }
+
+  // It burns just when the forecast would have said.
+  claim if succeeds { result.service.caught_at == was.catches_if_shut() }
 
   // Every milligram of every purchase is still there in the morning.
   claim @pot.stew.batches.size == was.pot.stew.batches.size

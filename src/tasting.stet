@@ -59,6 +59,14 @@ fn warnings(trial: Service) -> List<Text> {
   found
 }
 
+// Empty unless the stew would burn with the doors shut, but didn't in the `trial` of an open day.
+// A feast's day can't be shut.
+fn shut_warning(inn: Inn, trial: Service) -> Text {
+  if trial.caught_at is not none or inn.host_on(inn.day) is not none { return "" }
+  hour = inn.catches_if_shut() else return ""
+  paragraph("If you shut, it will catch and burn by {words.clock(hour)}.")
+}
+
 // Tries the day on a copy of the pot, so the forecast is exact. It shows the first bowl of the
 // `chosen` guest, or else those of the first guest and the last.
 pub fn page(inn: Inn, chosen: Guest? = none) -> Text {
@@ -81,4 +89,5 @@ pub fn page(inn: Inn, chosen: Guest? = none) -> Text {
     + chart(samples)
     + "  (* noticeable, ** strong, *** overpowering)\n"
     + warnings(trial).map(warning => paragraph(warning)).join("")
+    + shut_warning(inn, trial)
 }
