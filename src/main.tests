@@ -1173,3 +1173,64 @@ test "shutting isn't warned of on the day of a feast" with scenarios {
       """)
   })
 }
+
+test "tasting for a guest who has been served shows their favorite" with scenarios {
+  with_game(() => {
+    write_older_save(`"day":1,"purse":40,"renown":20,"heat":"simmer"`, liters: 19, `[["yusra",0]]`)
+    expect carry_on("buy 1 onions\nbuy 1 pepper\nwater 8\ntaste yusra\nbuy 1 onions\ntaste yusra\n")
+      == """
+        In goes 1.0 kg of onions, for 10d. You have 30d, and room for 11.9 L.
+        At this heat, it'll be ready by 9 am.
+        In goes 50 g of pepper, for 15d. You have 15d, and room for 11.9 L.
+        At this heat, it'll be ready by 7 am.
+        The pot holds 36.0 L of brothy stew, with room for 3.9 L more.
+        You taste it, and think ahead to Yusra the spice trader.
+                           now          6 pm      tomorrow
+          savory            21 *          24 *          24 *
+          sweet              9            12            12
+          earthy             1             1             1
+          sour               0             0             0
+          herby              1             1             1
+          fiery              9            12            13
+          salty             11            12            12
+          bitter             0             0             0
+          body       brothy 14     brothy 15     brothy 15
+          raw                2%            0%            0%
+          tender             7%           10%           11%
+          onions             0%            2%            3%
+          (* noticeable, ** strong, *** overpowering)
+          (tender onions must make up 3% to count as a favorite)
+        In goes 1.0 kg of onions, for 10d. You have 5d, and room for 2.9 L.
+        At this heat, it'll be ready by 9 am.
+        You taste it, and think ahead to Yusra the spice trader.
+                           now          6 pm      tomorrow
+          savory            20 *          25 *          26 *
+          sweet              9            13            13
+          earthy             1             1             1
+          sour               0             0             0
+          herby              1             1             1
+          fiery             14            13            13
+          salty             11            11            12
+          bitter             0             0             0
+          body       brothy 13     brothy 15     brothy 16
+          raw                5%            0%            0%
+          tender             7%           13%           13%
+          onions             0%            5%            5%
+          (* noticeable, ** strong, *** overpowering)
+          (tender onions must make up 3% to count as a favorite)
+
+        """
+    expect carry_on(each("taste wren\n", "taste\n"))
+      .ends_with("13%\n  (* noticeable, ** strong, *** overpowering)\n")
+  })
+}
+
+test "the guest book says how much of a favorite it takes" with scenarios {
+  with_game(() => {
+    expect replies("guests\n").contains("""
+      To delight someone, make what they love strong, and get their favorite tender
+      for when they come. It must be 3% of the bowl, which is a kilo in 33 liters.
+
+      """)
+  })
+}
