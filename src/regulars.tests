@@ -1,3 +1,6 @@
+import ./pot { Batch, Stew, capacity, kilogram, liter }
+import ./verdict
+
 test "a guest's tastes are learned by serving them" {
   var book = GuestBook.new()
   expect liking(book, :hob) == "savory, says Gran's book"
@@ -48,4 +51,15 @@ test "the guests' tastes last" {
     "quill: sour, brothy, cabbage; not fiery",
     "fen: sweet, hearty, apples; not earthy",
   ]
+}
+
+// Advice that names no size of pot has to hold for a full one.
+test "the advised kilo of a favorite counts, in the most stew that the advice allows" {
+  guest = each(Guest.all)
+  favorite = tastes(guest).favorite
+  named = advice.cut_text("a kilo in ").1.map(rest => rest.cut(' ').0.to_int() else panic("liters"))
+  weight = if named is some(liters) { liters * liter } else { capacity }
+  batch = Batch { ingredient: favorite, day: 1, amount: kilogram, cooked: favorite.tender_at }
+  stew = Stew { water: weight - kilogram, batches: [batch] }
+  expect verdict.remarks(guest, stew).has(:favorite(favorite))
 }

@@ -1,9 +1,11 @@
+import json
 import ./careless
 import ./command { Command }
 import ./game
+import ./guests { tastes }
 import ./pantry { Ingredient, Stage }
 import ./plain_verdict { average, level, percent, too_much }
-import ./pot { Batch, Pot, gram, kilogram }
+import ./pot { Batch, Heat, Pot, gram, kilogram }
 
 test "the forecast warns of raw food, burning and running out" {
   var inn = Inn.new(7)
@@ -64,7 +66,7 @@ fn column(rows: [Str], at: Int) -> List<Text> {
 }
 
 // What a column should say of this stew, with every threshold written out again.
-fn true_column(sample: Sample, shows_burnt: Bool) -> List<Text> {
+fn true_column(sample: Sample, shows_burnt: Bool, favorite: Ingredient?) -> List<Text> {
   stew = sample.stew
   var cells: List<Text> = [sample.title]
   for flavor in Flavor.all {
@@ -89,14 +91,18 @@ fn true_column(sample: Sample, shows_burnt: Bool) -> List<Text> {
   cells.push("body {["watery", "brothy", "hearty", "thick", "stodgy"][steps]} {body}")
   cells.push("raw {percent(stew, :raw, Ingredient.all)}%")
   cells.push("tender {percent(stew, :tender, Ingredient.all)}%")
+  if favorite is some(ware) { cells.push("{ware.name} {percent(stew, :tender, [ware])}%") }
   cells
 }
 
 fn burnt_level(stew: Stew) -> Int { average(stew, batch => 4 * batch.scorched) }
 
-fn expect_chart_of(rows: [Str], samples: [Sample]) {
+fn expect_chart_of(rows: [Str], samples: [Sample], favorite: Ingredient? = none) {
   shows_burnt = samples.any(sample => burnt_level(sample.stew) > 0)
-  for at, sample in samples { expect column(rows, at) == true_column(sample, shows_burnt) }
+  for at, sample in samples {
+    expect column(rows, at) == true_column(sample, shows_burnt, favorite)
+  }
+
   expect rows.all(line => line.size <= 12 + 14 * samples.size)
 }
 
@@ -237,11 +243,61 @@ test "a guest's own forecast shows the bowl that they then get, if any" (seed: u
       forecast = page(before, guest)
       (above, below) = forecast.cut_text("  (* noticeable, ** strong, *** overpowering)\n")
       expect above.lines()[0] == "You taste it, and think ahead to {guest.label}."
-      expect_chart_of(above.lines()[1..], samples)
-      expect (below else panic("the key is always there")).lines().map(line => "{line}")
-        == due_warnings(before, day)
+
+      // A favorite is a secret until its guest has been served.
+      favorite = if before.book.entries.has(guest) { some(tastes(guest).favorite) } else { none }
+      expect_chart_of(above.lines()[1..], samples, favorite)
+      var due = due_warnings(before, day)
+      if favorite is some(ware) {
+        due.insert(0, "  (tender {ware.name} must make up 3% to count as a favorite)")
+      }
+
+      expect (below else panic("the key is always there")).lines().map(line => "{line}") == due
     }
   }
+}
+
+// Gran's pot on the day of a feast for this guest, who is therefore known and on the road.
+fn inn_awaiting(guest: Guest) -> Inn {
+  json.decode_saved<Inn>(
+    json.encode(Inn.new(7))
+      .replace(`"purse":40`, `"purse":200`)
+      .replace(
+        `"entries":[]}`,
+        `"entries":[["GUEST",0]]},"feasts":[{"host":"GUEST","day":1,"paid":30}]`,
+      )
+      .replace("GUEST", guest.name)
+  ) catch _ {
+    panic("it's a playable inn")
+  }
+}
+
+test "the favorite's row shows 3% or more just when it counts in the verdict" {
+  guest = each(Guest.all)
+  favorite = tastes(guest).favorite
+  var seen = Set<Bool>()
+  for heat in Heat.all {
+    for lots in 0..=2 {
+      for liters in 1..=10 {
+        var inn = inn_awaiting(guest)
+        inn.set_heat(heat)
+        inn.add_water(liters)
+        if lots > 0 { inn.buy(favorite, lots) }
+        forecast = page(inn, guest)
+        rows = forecast.lines().filter(line => line.starts_with("  {favorite.name} "))
+        expect rows.size == 1
+
+        shown = rows[0].words().list()[2].trim_suffix("%").to_int() else panic("it's a percentage")
+        visits = inn.open().service.visits
+        visit = visits.first_where(each => each.guest == guest) else panic("there's enough for all")
+        counts = verdict.remarks(guest, visit.bowls[0]).has(:favorite(favorite))
+        expect (shown >= 3) == counts
+        seen.add(counts)
+      }
+    }
+  }
+
+  expect seen.size == 2
 }
 
 // Without these, the tests of careless inns could pass and show little.
