@@ -23,6 +23,8 @@
 13. A shut day cooks everything for just as long as an open one.
 14. If `taste` says nothing of burning, the day that I then play doesn't burn the stew, whether I
     open or shut.
+15. The favorite's row shows 3% or more for a guest's bowl exactly when their favorite counts in
+    their verdict.
 
 ## Other rules that a player would notice
 - The game never ends, and an inn can't go under.
@@ -77,7 +79,8 @@
   about wood. It's given even if the wood can't be paid for, but not on the day of a feast.
 - Each day one ware is half price, rounded down, and one is double. The rest drift by up to a fifth.
   On the first day, the cheap one is turnips.
-- The guest book shows only what a guest loves until they've been served.
+- The guest book shows only what a guest loves until they've been served. Until then, `taste hob` has
+  no row for their favorite either, and plain `taste` never has one. The row is rounded down.
 - A game is kept only in a file that the player names. Otherwise the program touches no file.
 - Input has no size limit, and a save has no checksum.
 - A file that isn't a whole, playable inn is refused and left alone. If two runs share a file, the

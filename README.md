@@ -50,7 +50,8 @@ day. It costs 30d, and 10d more for each keepsake on the mantel, paid at once.
 
 `feasts` lists the bookings and today's price, and the morning page lists the bookings too. `cancel`
 returns half of what you paid, unless the feast is today or tomorrow. `taste hob` forecasts the
-first bowl of anyone who's on the road today, host or not.
+first bowl of anyone who's on the road today, host or not. Once you've served them, it also shows
+what percent of it is their favorite, tender, which has to be 3% to count.
 
 The host comes at their usual hour, wanting three times their usual bowls, and judges and pays as on
 any day. They may go short or hungry, and there's no refund. For renown a feast counts as three
@@ -93,7 +94,8 @@ usual prices, and working out a stew's flavor levels and thickness.
 - Renown starts at 20 and never passes 96, so seven parties are the most that come in play, or eight
   with a feast.
 - A bowl counts as raw once a twentieth of it is raw. A guest's favorite counts once 3% of the bowl
-  is that ingredient, tender.
+  is that ingredient, tender. The figure that's worked out for `taste hob` is 3% or more for just
+  those bowls. That it's given the guest's bowl, and printed, is only tested.
 - A guest notices what they love or hate from a level of 15, finds it strong from 30, and minds a
   bowl that's two steps too thick or thin.
 - A raw or burnt bowl leaves a guest unimpressed or disgusted. Nobody is delighted if they don't
@@ -157,6 +159,8 @@ the whole list, which is left out when it's empty.
 - The forecast's figures, marks and warnings, and the morning page, are compared with the day that's
   then played with the doors open, in carelessly kept inns, with feasts and without. So is
   `taste hob`. The almanac's times are compared with a real pot.
+- For every guest, the favorite's row is compared with their verdict, and the guest book's advice is
+  tried on them.
 - When `taste` says nothing of burning, the day is played both open and shut, and burns neither way.
   That's tried on pots that are kept low and on the edge of burning.
 - That the program carries out each line once, and saves each move before showing it. Saving is

@@ -571,7 +571,9 @@ test "a feast that's cooked for wins the keepsake, and the next costs more" with
         body       brothy 22     hearty 28     hearty 30
         raw               12%            0%            0%
         tender             1%           13%           14%
+        carrots            0%           12%           13%
         (* noticeable, ** strong, *** overpowering)
+        (tender carrots must make up 3% to count as a favorite)
 
       == Thursday's guests =========================================================
       1 pm: Tansy the herbwife, with her apprentice
@@ -699,7 +701,9 @@ test "a host who'll be turned away has no column, and costs three parties' renow
         body       brothy 17     hearty 26
         raw                0%            0%
         tender             9%            3%
+        apples             0%            0%
         (* noticeable, ** strong, *** overpowering)
+        (tender apples must make up 3% to count as a favorite)
       There won't be enough to go round.
 
       """)

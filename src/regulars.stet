@@ -1,6 +1,7 @@
 // The guest book as the player reads it, and the keepsakes over the hearth.
 import ./guest_book { GuestBook, delights_for_keepsake }
 import ./guests { Guest, tastes }
+import ./verdict { favorite_percent }
 import ./words { paragraph }
 
 // What each guest leaves, and what they remember.
@@ -56,7 +57,9 @@ pub fn liking(book: GuestBook, guest: Guest) -> Text {
   "{wants.loves.name}, {wants.thickness.name}, {wants.favorite.name}; not {wants.hates.name}"
 }
 
-const advice = "To delight someone, make what they love strong, and get a good kilo of their favorite tender for when they come."
+const advice = "To delight someone, make what they love strong, and get their favorite tender "
+  + "for when they come. It must be {favorite_percent}% of the bowl, which is a kilo in "
+  + "{100 / favorite_percent} liters."
 
 pub fn page(book: GuestBook) -> Text {
   gifts = Guest.all.filter(guest => book.has_keepsake(guest)).map(guest => "{keepsake(guest).0}")

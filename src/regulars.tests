@@ -1,5 +1,4 @@
 import ./pot { Batch, Stew, capacity, kilogram, liter }
-import ./verdict
 
 test "a guest's tastes are learned by serving them" {
   var book = GuestBook.new()

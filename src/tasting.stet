@@ -1,11 +1,12 @@
 // The innkeeper's own palate: how the stew is now, and where it's heading.
-import ./guests { Guest }
+import ./guests { Guest, tastes }
 import ./hearth
 import ./inn { Inn }
+import ./pantry { Ingredient }
 import ./pot { Stew }
 import ./service { Service }
 import ./taste { Flavor }
-import ./verdict { noticeable, strong }
+import ./verdict { favorite_percent, noticeable, strong }
 import ./words { paragraph }
 
 data Sample { title: Text, stew: Stew }
@@ -20,7 +21,7 @@ fn gauge(level: Int, thresholds: [Int]) -> Text {
   "{level} {marks.pad_end(3)}"
 }
 
-fn chart(samples: [Sample]) -> Text {
+fn chart(samples: [Sample], favorite: Ingredient? = none) -> Text {
   var text = row("", samples, sample => "{sample.title}    ")
   for flavor in Flavor.all {
     thresholds = [noticeable, strong, verdict.overpowering(flavor)]
@@ -38,7 +39,27 @@ fn chart(samples: [Sample]) -> Text {
   )
   text += row("raw", samples, sample => "{taste.percent_at(sample.stew, :raw)}%   ")
   text += row("tender", samples, sample => "{taste.percent_at(sample.stew, :tender)}%   ")
+  if favorite is some(ware) {
+    text += row(
+      ware.name,
+      samples,
+      sample => "{verdict.percent_of(sample.stew, ware, :tender)}%   ",
+    )
+  }
+
   text.lines().map(line => "{line.trim_end()}\n").join("")
+}
+
+fn key(favorite: Ingredient?) -> Text {
+  stars = "  (* noticeable, ** strong, *** overpowering)\n"
+  ware = favorite else return stars
+  "{stars}  (tender {ware.name} must make up {favorite_percent}% to count as a favorite)\n"
+}
+
+// A favorite is a secret until its guest has been served.
+fn known_favorite(inn: Inn, chosen: Guest?) -> Ingredient? {
+  guest = try chosen
+  if inn.book.entries.has(guest) { tastes(guest).favorite } else { none }
 }
 
 fn warnings(trial: Service) -> List<Text> {
@@ -85,9 +106,10 @@ pub fn page(inn: Inn, chosen: Guest? = none) -> Text {
 
   samples.push(Sample { title: "tomorrow", stew: trial_pot.stew })
   whom = chosen?.label else "the first guest and the last"
+  favorite = known_favorite(inn, chosen)
   "You taste it, and think ahead to {whom}.\n"
-    + chart(samples)
-    + "  (* noticeable, ** strong, *** overpowering)\n"
+    + chart(samples, favorite)
+    + key(favorite)
     + warnings(trial).map(warning => paragraph(warning)).join("")
     + shut_warning(inn, trial)
 }

@@ -54,13 +54,17 @@ pub table overpowering(flavor: Flavor) -> Int {
   else    => 70
 }
 
+// The percent of a bowl that has to be a guest's favorite, tender, for it to count.
+pub const favorite_percent = 3
+
 fn amount_where(bowl: Stew, ingredient: Ingredient, stage: Stage) -> Int {
   bowl.batches.sum(batch => {
     if batch.ingredient == ingredient and batch.stage() == stage { batch.amount } else { 0 }
   })
 }
 
-fn percent_of(bowl: Stew, ingredient: Ingredient, stage: Stage) -> Int {
+// By weight, rounded down.
+pub fn percent_of(bowl: Stew, ingredient: Ingredient, stage: Stage) -> Int {
   100 * amount_where(bowl, ingredient, stage) / bowl.weight()
 }
 
@@ -77,6 +81,7 @@ pub fn is_burnt(bowl: Stew) -> Bool { taste.burnt(bowl) >= 10 }
 // What anyone at all would say of this bowl.
 pub fn common_remarks(bowl: Stew) -> List<Remark> {
   claim result.sum(remark => points(remark)) <= 2  // Nobody is won without their own tastes.
+  claim every ingredient: Ingredient { not result.has(:favorite(ingredient)) }
 
   var remarks = List<Remark>()
   if is_burnt(bowl) { remarks.push(:burnt) }
@@ -110,7 +115,7 @@ fn has_enough_of(bowl: Stew, favorite: Ingredient) -> Bool {
 
   claim result == (100 * tender >= 3 * weight_of(bowl))
 
-  percent_of(bowl, favorite, :tender) >= 3
+  percent_of(bowl, favorite, :tender) >= favorite_percent
 }
 
 // What only someone of these tastes would say of it.
@@ -173,6 +178,10 @@ fn personal_remarks(guest: Guest, bowl: Stew) -> List<Remark> {
 }
 
 pub fn remarks(guest: Guest, bowl: Stew) -> List<Remark> {
+  // The figure that `taste` shows for a favorite says whether it counts.
+  spec favorite = tastes(guest).favorite
+  claim result.has(:favorite(favorite)) == (percent_of(bowl, favorite, :tender) >= 3)
+
   personal_remarks(guest, bowl) + common_remarks(bowl)
 }
 
