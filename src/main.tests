@@ -1238,3 +1238,30 @@ test "the guest book says how much of a favorite it takes" with scenarios {
       """)
   })
 }
+
+test "a feast for a keepsake that's already won is booked, with a warning" with scenarios {
+  with_game(() => {
+    write_older_save(
+      `"day":1,"purse":262,"renown":20,"heat":"simmer"`,
+      liters: 19,
+      `[["wren",3],["anselm",3],["hob",3],["tansy",3],["odile",3],["pip",3],["marl",3],`
+        + `["brask",3],["yusra",3],["gudrun",3],["quill",2]]`,
+    )
+    expect carry_on("invite quill friday\ninvite hob thursday\ninvite hob saturday\n") == """
+      Quill the tax clerk will feast here on Friday, day 5, wanting 6 bowls. That's
+      130d, and you have 132d.
+      Hob the carter will feast here on Thursday, day 4, wanting 9 bowls. That's
+      130d, and you have 2d.
+      Hob the carter has already left a keepsake, and won't leave another.
+      You can't pay 5d for today's wood. Lower the heat: embers are free.
+      Hob the carter already has a feast booked.
+
+      """
+  })
+}
+
+test "the help doesn't promise a second keepsake" with scenarios {
+  with_game(() => {
+    expect replies("help\n").contains(" one delight wins the keepsake, unless it's already won\n")
+  })
+}
