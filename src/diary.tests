@@ -29,6 +29,10 @@ fn Ledger.invite(edit self, inn: Inn, host: Guest, weekday: Str) -> (Text, Int) 
   @booked[host] = (day, cost)
   var reply = "{host.label} will feast here on {weekday}, day {day}, wanting {3 * host.bowls} "
     + "bowls. That's {cost}d, and you have {inn.purse - cost}d."
+  if inn.book.entries[host] == 3 {
+    reply += " {host.label} has already left a keepsake, and won't leave another."
+  }
+
   wood = [0, 5, 12][Int(inn.heat)]
   if inn.purse - cost < wood {
     reply += " You can't pay {wood}d for today's wood. Lower the heat: embers are free."
@@ -121,4 +125,19 @@ test "every feast that's paid for is held once on its day, or canceled for half"
     expect Map.of(inn.feasts(), feast => (feast.host, (Int(feast.day), Int(feast.paid))))
       == ledger.booked
   }
+}
+
+test "a feast is booked without a warning just when a delight at it would win a keepsake" {
+  (host, delights) = (each(Guest.all), each(0..=3))
+  var inn = json.decode_saved<Inn>(
+    json.encode(Inn.new(7))
+      .replace(`"purse":40`, `"purse":200`)
+      .replace(`"entries":[]`, "\"entries\":[[\"{host.name}\",{delights}]]")
+  )
+  reply = game.respond(edit inn, :invite(host, :friday))
+  expect careless.is_host(inn, host, day: 5)
+
+  var book = copy inn.book
+  wins = book.sign(host, :delighted, host)
+  expect reply.contains("won't leave another") == not wins
 }
