@@ -55,7 +55,8 @@ what percent of it is their favorite, tender, which has to be 3% to count.
 
 The host comes at their usual hour, wanting three times their usual bowls, and judges and pays as on
 any day. They may go short or hungry, and there's no refund. For renown a feast counts as three
-parties, and a delight at one wins the keepsake at once.
+parties, and one delight wins the keepsake, unless it's already won. In that case `invite` says so,
+but still books the feast, which can pay in bowls and renown.
 
 ## What's proved
 

@@ -42,7 +42,7 @@ const help = """
   invite hob friday
                   pay for a feast, two to seven days ahead, for a guest you've
                   served. It's three parties' worth of bowls and renown, and
-                  one delight wins the keepsake
+                  one delight wins the keepsake, unless it's already won
   cancel hob      call a feast off, unless it's today or tomorrow, and get
                   half of what you paid back
   feasts          the feasts that are booked, and what another would cost
@@ -77,12 +77,20 @@ fn buy(edit inn: Inn, ingredient: Ingredient, lots: Count) -> Text {
     + morning.wood_warning(inn)
 }
 
+// Empty unless the host's keepsake is already won.
+fn keepsake_warning(inn: Inn, host: Guest) -> Text {
+  if not inn.book.has_keepsake(host) { return "" }
+  paragraph("{host.label} has already left a keepsake, and won't leave another.")
+}
+
 fn invite(edit inn: Inn, host: Guest, weekday: Weekday) -> Text {
   feast = inn.invite(host, weekday) catch refusal { return refusal_line(inn, refusal) }
   paragraph(
     "{host.label} will feast here on {words.weekday(feast.day)}, day {feast.day}, wanting "
       + "{host.bowls_wanted(host)} bowls. That's {feast.paid}d, and you have {inn.purse}d."
-  ) + morning.wood_warning(inn)
+  )
+    + keepsake_warning(inn, host)
+    + morning.wood_warning(inn)
 }
 
 fn cancel(edit inn: Inn, host: Guest) -> Text {

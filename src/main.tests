@@ -465,6 +465,7 @@ test "inviting and canceling give the first refusal that applies" with scenarios
       Wednesday is already taken.
       Pip the goose-girl will feast here on Friday, day 12, wanting 9 bowls. That's
       50d, and you have 4d.
+      Pip the goose-girl has already left a keepsake, and won't leave another.
       You can't pay 5d for today's wood. Lower the heat: embers are free.
       Friday is already taken.
       That comes to 50d, and you have 4d.
