@@ -1266,3 +1266,16 @@ test "the help doesn't promise a second keepsake" with scenarios {
     expect replies("help\n").contains(" one delight wins the keepsake, unless it's already won\n")
   })
 }
+
+test "a guest who praises the turnips says which ones are raw" with scenarios {
+  with_game(() => {
+    run = run_command("--seed 8", input: "buy 2 turnips\nopen\nbuy 2 turnips\nembers\nopen\n")
+    expect run.stdout.contains("""
+      11 am: Brother Anselm, with two novices
+          "Ah, turnips, and done just right! But you can't serve this morning's
+          turnips raw like this! We are taught to be grateful."
+          UNIMPRESSED: pays 6d for 3 bowls.
+
+      """)
+  })
+}
