@@ -1,4 +1,5 @@
 import random
+import ./guests { tastes }
 import ./pantry { Ingredient }
 import ./pot { gram }
 
@@ -147,4 +148,69 @@ test "a guest only says that there's none of something if there's none" {
   }
 
   expect untrue.keys() == []
+}
+
+// Some of the guest's favorite is tender, and some of it or of the bones may be raw. The days are
+// in no order, and there are so few amounts that they often tie.
+fn half_cooked_bowl(guest: Guest, edit rng: random.Rng) -> Stew {
+  favorite = tastes(guest).favorite
+  batches = List.filled_by(rng.between(2, 9), _ => {
+    ingredient = if rng.below(4) == 0 { Ingredient.bones } else { favorite }
+    cooked = if rng.below(3) == 0 { ingredient.tender_at } else { 0 }
+    amount = rng.between(0, 2) * 10 * gram
+    Batch { ingredient, day: [0, 1, 12, 15, 16][rng.below(5)], amount, cooked }
+  })
+
+  Stew { water: 400 * gram - batches.sum(batch => batch.amount), batches }
+}
+
+// What it's called on day 16. The days are tried oldest first, and a later one has to have more.
+fn name_of_rawest(bowl: Stew, ingredient: Ingredient) -> Text {
+  ware = ingredient.name
+  raw = bowl.batches.filter(batch => batch.ingredient == ingredient and batch.cooked == 0)
+  var most = 0, found = ""
+  for (day, name) in [
+    (0, "your gran's {ware}"),
+    (1, "the old {ware} from day 1"),
+    (12, "Friday's {ware}"),
+    (15, "yesterday's {ware}"),
+    (16, "this morning's {ware}"),
+  ] {
+    amount = raw.sum(batch => if batch.day == day { batch.amount } else { 0 })
+    if amount > most {
+      most = amount
+      found = name
+    }
+  }
+
+  found
+}
+
+test "what's praised is never called raw without its day, and nothing else is given one" {
+  guest = each(Guest.all)
+  favorite = tastes(guest).favorite
+  var rng = random.new(u64(Int(guest))), seen = Set<(Bool, Bool)>()
+  for turn in 0..300 {
+    bowl = half_cooked_bowl(guest, edit rng)
+    said = comment(guest, bowl, 16, turn)
+    praises = said.contains("Ah, {favorite.name},") or said.contains("Tender {favorite.name}!")
+    raw = verdict.remarks(guest, bowl).filter_map(remark => match remark {
+      :raw(ingredient) => some(ingredient)
+      else => none
+    })
+
+    ingredient = raw.first() else continue
+    is_dated = praises and ingredient == favorite
+    expect said.count("raw") == 1
+    if is_dated {
+      expect said.contains("But you can't serve {name_of_rawest(bowl, favorite)} raw like this!")
+    } else {
+      expect said.contains("I've just bitten into raw {ingredient.name}!")
+        or said.contains("You can't serve {ingredient.name} raw like this!")
+    }
+
+    seen.add((praises, ingredient == favorite))
+  }
+
+  expect seen.size == 4
 }
