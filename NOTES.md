@@ -57,6 +57,8 @@
   a bowl that's two steps thicker or thinner than they like.
 - A guest puts a flavor down to the ingredient that gives most of it, and to the day whose purchases
   of that give most.
+- A guest who praises their favorite aloud, and also calls it raw, names the day that most of the raw
+  part is from, the oldest on a tie. No other complaint of raw food names a day.
 - Renown follows recent verdicts, and a party that's turned away counts as disgusted. Three parties
   come each day, and one more for each 20 points. Rounding keeps renown from 5 to 96, so seven
   parties are the most that come in play, or eight with a feast.

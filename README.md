@@ -156,7 +156,8 @@ the whole list, which is left out when it's empty.
 - Games of many feasts are compared with a plain ledger of the bookings, the replies, the purse,
   renown and keepsakes.
 - All of the printed text, including that the prices on the board are the ones charged, that the
-  printed payments add up to the purse, and that a guest names the right day's cooking.
+  printed payments add up to the purse, and that a guest names the right day's cooking, for a
+  flavor or for a favorite that's partly raw.
 - The forecast's figures, marks and warnings, and the morning page, are compared with the day that's
   then played with the doors open, in carelessly kept inns, with feasts and without. So is
   `taste hob`. The almanac's times are compared with a real pot.

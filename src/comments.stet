@@ -1,5 +1,6 @@
 // Puts a guest's verdict into words. The day changes the phrasing, and never the opinion.
 import ./guests { Guest }
+import ./pantry { Ingredient }
 import ./pot { Batch, Stew }
 import ./taste { Flavor }
 import ./verdict { Remark, Verdict, points }
@@ -94,6 +95,15 @@ fn source(bowl: Stew, flavor: Flavor, today: Size) -> Text {
   batch_name(taste.main_source(bowl, flavor) else panic("a flavor comes from something"), today)
 }
 
+// Names the day that most of this raw ingredient is from, or the oldest of those that tie.
+fn raw_source(bowl: Stew, ingredient: Ingredient, today: Size) -> Text {
+  raw = bowl.batches.filter(batch => batch.ingredient == ingredient and batch.stage() == :raw)
+  var by_day = Map<Size, Int>()
+  for batch in raw { by_day.get_or_insert(batch.day, 0) += batch.amount }
+  most = raw.max_by(batch => (by_day[batch.day], -batch.day))
+  batch_name(most else panic("what's called raw is there"), today)
+}
+
 table parting(guest: Guest, opinion: Verdict) -> Str {
   :wren   | :disgusted   => "My horse wouldn't touch it."
   :wren   | :unimpressed => "I've had better from a saddlebag."
@@ -176,9 +186,16 @@ fn spoken_remarks(guest: Guest, bowl: Stew) -> List<Remark> {
 
 // `turn` is their place among the day's guests, so that neighbors don't use the same words.
 pub fn comment(guest: Guest, bowl: Stew, today: Size, turn: Size) -> Text {
+  spoken = spoken_remarks(guest, bowl)
   var speech = ""
-  for at, remark in spoken_remarks(guest, bowl) {
-    ways = phrasings(remark, bowl, today)
+  for at, remark in spoken {
+    // Someone who has just praised an ingredient has to say which of it is raw.
+    ways: List<Text> = if remark is :raw(ingredient) and spoken.has(:favorite(ingredient)) {
+      ["But you can't serve {raw_source(bowl, ingredient, today)} raw like this!"]
+    } else {
+      phrasings(remark, bowl, today)
+    }
+
     speech += "{ways[(today + turn + at) % ways.size]} "
   }
 

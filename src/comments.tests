@@ -150,11 +150,19 @@ test "a guest only says that there's none of something if there's none" {
   expect untrue.keys() == []
 }
 
+// A disgusted guest praises nothing, so the rest of the bowl has to be decent.
+const sound_broth: List<Batch> = [
+  Batch { ingredient: :stock, day: 0, amount: 100 * gram, cooked: 2 },
+  Batch { ingredient: :salt, day: 0, amount: 1500, cooked: 2 },
+  Batch { ingredient: :onions, day: 0, amount: 30 * gram, cooked: 90 },
+  Batch { ingredient: :barley, day: 0, amount: 12 * gram, cooked: 170 },
+]
+
 // Some of the guest's favorite is tender, and some of it or of the bones may be raw. The days are
 // in no order, and there are so few amounts that they often tie.
 fn half_cooked_bowl(guest: Guest, edit rng: random.Rng) -> Stew {
   favorite = tastes(guest).favorite
-  batches = List.filled_by(rng.between(2, 9), _ => {
+  batches = sound_broth + List.filled_by(rng.between(2, 9), _ => {
     ingredient = if rng.below(4) == 0 { Ingredient.bones } else { favorite }
     cooked = if rng.below(3) == 0 { ingredient.tender_at } else { 0 }
     amount = rng.between(0, 2) * 10 * gram
@@ -187,10 +195,10 @@ fn name_of_rawest(bowl: Stew, ingredient: Ingredient) -> Text {
 }
 
 test "what's praised is never called raw without its day, and nothing else is given one" {
-  guest = each(Guest.all)
-  favorite = tastes(guest).favorite
-  var rng = random.new(u64(Int(guest))), seen = Set<(Bool, Bool)>()
-  for turn in 0..300 {
+  var rng = random.new(1), seen = Set<(Bool, Bool)>(), dated = Set<Guest>()
+  for turn in 0..3600 {
+    guest = Guest.all[rng.below(Guest.all.size)]
+    favorite = tastes(guest).favorite
     bowl = half_cooked_bowl(guest, edit rng)
     said = comment(guest, bowl, 16, turn)
     praises = said.contains("Ah, {favorite.name},") or said.contains("Tender {favorite.name}!")
@@ -204,6 +212,7 @@ test "what's praised is never called raw without its day, and nothing else is gi
     expect said.count("raw") == 1
     if is_dated {
       expect said.contains("But you can't serve {name_of_rawest(bowl, favorite)} raw like this!")
+      dated.add(guest)
     } else {
       expect said.contains("I've just bitten into raw {ingredient.name}!")
         or said.contains("You can't serve {ingredient.name} raw like this!")
@@ -212,5 +221,5 @@ test "what's praised is never called raw without its day, and nothing else is gi
     seen.add((praises, ingredient == favorite))
   }
 
-  expect seen.size == 4
+  expect seen.size == 4 and dated.size == Guest.all.size
 }
