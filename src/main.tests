@@ -5,6 +5,9 @@ import server/scenarios {
   CommandResult, becomes_true, check_all_or_nothing, read_file, run_command, start_command,
   write_file,
 }
+import ./command { Command }
+import ./guests { Guest }
+import ./week { Weekday }
 
 fn with_game(scene: fn()) { scenarios.run(main, autostart: false, scene) }
 
@@ -148,13 +151,70 @@ test "each line is carried out once, and what's saved is the inn that was played
   })
 }
 
+// A new kind of command has to be given its words here, and is then drawn like the rest.
+fn typed_as(order: Command) -> Text {
+  match order {
+    :buy(ingredient, lots) => "buy {lots} {ingredient.name}"
+    :water(liters) => "water {liters}"
+    :heat(heat) => "heat {heat.name}"
+    :invite(host, weekday) => "invite {host.name} {weekday.name}"
+    :cancel(host) => "cancel {host.name}"
+    :taste_for(guest) => "taste {guest.name}"
+    :open | :shut | :taste | :almanac | :guests | :feasts | :market | :pot | :help | :quit => {
+      "{order}"
+    }
+  }
+}
+
+// Every guest is known and there's money to spare, and four feasts can still be canceled.
+fn busy_inn() -> Inn {
+  entries = Guest.all.map(guest => "[\"{guest.name}\",0]").join(",")
+  var inn = json.decode_saved<Inn>(
+    json.encode(Inn.new(7))
+      .replace(`"purse":40`, `"purse":1000`)
+      .replace(`"entries":[]`, "\"entries\":[{entries}]")
+  )
+  for at, host in [Guest.wren, Guest.hob, Guest.pip, Guest.fen] {
+    _ = inn.invite(host, Weekday.all[3 + at])
+  }
+
+  inn
+}
+
+// A later move would save the whole inn, so each of these is the last of its run.
+fn expect_saved(edit inn: Inn, order: Command) {
+  line = typed_as(order)
+  expect command.parse(line) == order
+  _ = game.respond(edit inn, order)
+  expect run_command("inn", input: line).exit_code == 0
+  expect read_file("inn") == json.encode(inn)
+}
+
 test "every kind of move is saved, even if it's the last" with scenarios {
   with_game(() => {
-    line = each("buy salt", "water 1", "heat boil", "open", "shut")
-    var inn = Inn.new(7)
-    _ = game.respond(edit inn, command.parse(line) else panic("the line isn't blank"))
-    _ = run_command("inn --seed 7", input: line)
-    expect read_file("inn") == json.encode(inn)
+    line =
+      each("buy salt", "water 1", "heat boil", "invite marl monday", "cancel hob", "open", "shut")
+    var inn = busy_inn()
+    write_file("inn", json.encode(inn))
+    expect_saved(edit inn, command.parse(line) else panic("the line isn't blank"))
+    expect read_file("inn") != json.encode(busy_inn())
+  })
+}
+
+test "after any command at all, the file holds the inn as it stands" (orders: List<Command>)
+    with scenarios {
+  with_game(() => {
+    var inn = busy_inn()
+    write_file("inn", json.encode(inn))
+    for order in orders { expect_saved(edit inn, order) }
+  })
+}
+
+test "a feast that's canceled is still off in the next run" with scenarios {
+  with_game(() => {
+    expect carry_on("open\ninvite wren thursday\ncancel wren\n")
+      .ends_with("The feast is off. You get 15d back, and have 50d.\n")
+    expect carry_on("feasts\n") == "No feast is booked.\nA feast costs 30d.\n"
   })
 }
 
