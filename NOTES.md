@@ -25,6 +25,7 @@
     open or shut.
 15. The favorite's row shows 3% or more for a guest's bowl exactly when their favorite counts in
     their verdict.
+16. If my game is kept in a file, every move is saved before I'm shown it.
 
 ## Other rules that a player would notice
 - The game never ends, and an inn can't go under.

@@ -60,10 +60,10 @@ but still books the feast, which can pay in bowls and renown.
 
 ## What's proved
 
-These hold after every move that finishes, on any day of any game. They're about what happens in
-the inn. Reading what you type, the text that's printed (the forecast and the reason for a refusal
-included), and saving and loading are only tested. So are the tables of cooking times, heats and
-usual prices, and working out a stew's flavor levels and thickness.
+These hold after every move that finishes, on any day of any game. They're about what happens in the
+inn. Reading what you type, the text that's printed (the forecast and the reason for a refusal
+included), and writing and reading a save are only tested. So are the tables of cooking times, heats
+and usual prices, and working out a stew's flavor levels and thickness.
 
 **The pot**
 - It always holds from 4 to 40 liters.
@@ -131,6 +131,8 @@ usual prices, and working out a stew's flavor levels and thickness.
 **Commands**
 - Looking at something changes nothing. Once a command has been read, it makes that move and no
   other. The heat stays as it was set.
+- In a game that's kept in a file, any command that changes the inn has the new inn saved before its
+  reply is ready. What the saving puts in the file is only tested.
 
 The compiler also checks that a verdict can depend only on the guest and the bowl, that tastes are
 constants, and that the program buys, waters, sets the heat, invites, cancels, opens and shuts only
@@ -165,6 +167,7 @@ the whole list, which is left out when it's empty.
   tried on them.
 - When `taste` says nothing of burning, the day is played both open and shut, and burns neither way.
   That's tried on pots that are kept low and on the edge of burning.
-- That the program carries out each line once, and saves each move before showing it. Saving is
-  tested against crashes, damaged files and two players at once.
+- That the program carries out each line once, and saves each move before showing it. The file is
+  read back after commands of every kind. Saving is tested against crashes, damaged files and two
+  players at once.
 - Simple robot innkeepers show that care pays, and that every guest can be won.

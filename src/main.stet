@@ -4,7 +4,7 @@
 import cli
 import io
 import system
-import ./command
+import ./command { Command }
 import ./game
 import ./hearth
 import ./inn { Inn }
@@ -29,6 +29,9 @@ claim never uses Inn.cancel except [game.respond]
 claim never uses Inn.open except [game.respond]
 claim never uses Inn.shut except [game.respond]
 
+// No command gets round the saving.
+claim never uses game.respond except [carry_out]
+
 // The program makes up no commands of its own.
 claim before game.respond(_, order) { last command.parse returned parsed and parsed == order }
 
@@ -42,6 +45,18 @@ fn show(text: Str) {
 
 fn keep(edit slot: Slot?, inn: Inn) {
   if edit slot is some(opened) { opened.keep(inn) }
+}
+
+// A move is saved before its reply is returned, so that stopping the program can't take it back.
+fn carry_out(order: Command, edit inn: Inn, edit slot: Slot?) -> Text {
+  claim if succeeds and old slot is not none and inn != old inn {
+    last Slot.keep(_, kept) returned _ and identical(kept, inn)
+  }
+
+  before = copy inn
+  reply = game.respond(edit inn, order)
+  if inn != before { keep(edit slot, inn) }
+  reply
 }
 
 fn play(options: Options) {
@@ -59,12 +74,7 @@ fn play(options: Options) {
     }
 
     order = parsed else continue
-    before = copy inn
-    reply = game.respond(edit inn, order)
-
-    // A move is saved before it's shown, so that stopping the program can't take it back.
-    if inn != before { keep(edit slot, inn) }
-    show(reply)
+    show(carry_out(order, edit inn, edit slot))
     if order is :quit { return }
   }
 }

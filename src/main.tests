@@ -5,7 +5,6 @@ import server/scenarios {
   CommandResult, becomes_true, check_all_or_nothing, read_file, run_command, start_command,
   write_file,
 }
-import ./command { Command }
 import ./guests { Guest }
 import ./week { Weekday }
 
