@@ -1,9 +1,7 @@
 # Notes
 
 ## Open questions
-- Should `shut` be allowed on the day of a feast? The ticket doesn't mention feasts. Passing that day
-  would lose a feast that's paid for, against rule 11, and by then it's too late to cancel. So for
-  now it's refused, and the player has to open. If it should be allowed, what becomes of the feast?
+None.
 
 ## Rules that must always hold
 1. A bowl takes the same share of everything in my pot, give or take rounding, and what's in the
