@@ -8,13 +8,43 @@ import server/scenarios {
 import ./guests { Guest }
 import ./week { Weekday }
 
-fn with_game(scene: fn()) { scenarios.run(main, autostart: false, scene) }
+pub fn with_game(scene: fn()) { scenarios.run(main, autostart: false, scene) }
 
-// What the game prints after its opening page, in reply to this input.
-fn replies(input: [u8]) -> Text {
-  run = run_command("--seed 7", input: input)
+// What the game prints after its opening page, in reply to this input. Unless `args` says
+// otherwise, it's a new game that isn't kept.
+pub fn replies(input: [u8], args: Str = "--seed 7") -> Text {
+  run = run_command(args, input: input)
   expect run.exit_code == 0 and run.stderr == ""
   run.stdout.cut_text(game.hint).1 else panic("the hint comes first")
+}
+
+// The same for the game that's kept in the file `inn`, which is begun if it isn't there.
+pub fn carry_on(input: Str) -> Text { replies(input, args: "inn --seed 7") }
+
+pub fn saved_text() -> Text { read_file("inn") else panic("the game was saved") }
+
+// Writes a save from before there were feasts, with Gran's pot and this much water.
+pub fn write_older_save(fields: Str, liters: Size, entries: Str) {
+  batches = [
+    `{"ingredient":"stock","day":0,"amount":4000000,"cooked":2,"scorched":0}`,
+    `{"ingredient":"salt","day":0,"amount":120000,"cooked":2,"scorched":0}`,
+    `{"ingredient":"onions","day":0,"amount":1200000,"cooked":90,"scorched":0}`,
+    `{"ingredient":"barley","day":0,"amount":700000,"cooked":120,"scorched":0}`,
+    `{"ingredient":"carrots","day":0,"amount":1100000,"cooked":80,"scorched":0}`,
+    `{"ingredient":"mutton","day":0,"amount":900000,"cooked":80,"scorched":0}`,
+  ]
+  write_file(
+    "inn",
+    `{"seed":7,`
+      + fields
+      + `,"pot":{"stew":{"water":`
+      + "{liters}000000"
+      + `,"batches":[`
+      + batches.join(",")
+      + `]}},"book":{"entries":`
+      + entries
+      + `}}`,
+  )
 }
 
 test "a morning's work" with scenarios {
@@ -75,7 +105,7 @@ test "a game that's stopped and carried on is the game played straight through" 
 test "a file that isn't a playable inn is refused, and left alone" with scenarios {
   with_game(() => {
     _ = run_command("inn --seed 7")
-    good = read_file("inn") else panic("a new game is saved at once")
+    good = saved_text()
     bad = each(
       "",
       "my shopping list",
@@ -146,7 +176,7 @@ test "each line is carried out once, and what's saved is the inn that was played
     run = run_command("inn --seed {seed}", input: typed)
     expect run.exit_code == 0
     expect run.stdout == "{game.welcome}{morning.page(Inn.new(seed))}\n{game.hint}{printed}"
-    expect json.decode_saved<Inn>(read_file("inn") else panic("it was saved")) == inn
+    expect json.decode_saved<Inn>(saved_text()) == inn
   })
 }
 
@@ -239,7 +269,7 @@ test "a move that can't be saved isn't shown" with scenarios {
 test "a saved game that has lost its purse is refused, and not given a new one" with scenarios {
   with_game(() => {
     _ = run_command("inn --seed 7", input: "buy 3 turnips\n")
-    bad = (read_file("inn") else panic("it was saved")).replace(`"purse":37,`, "")
+    bad = saved_text().replace(`"purse":37,`, "")
     write_file("inn", bad)
     expect run_command("inn")
       == CommandResult { exit_code: 1, stderr: "pot: {save.Problem.damaged.message}\n" }
@@ -396,7 +426,7 @@ test "a line that's refused changes nothing" with scenarios {
   with_game(() => {
     // This leaves 10d, which won't pay for a boil.
     _ = run_command("inn --seed 7", input: "boil\nbuy 2 pepper\n")
-    saved = read_file("inn") else panic("it was saved")
+    saved = saved_text()
     line = each(
       "add water",
       "add 0 water",
@@ -422,13 +452,6 @@ test "a line that's refused changes nothing" with scenarios {
     expect run_command("inn", input: "{line}\n").exit_code == 0
     expect read_file("inn") == saved
   })
-}
-
-// What a saved game prints after its opening page, in reply to this input.
-fn carry_on(input: Str) -> Text {
-  run = run_command("inn --seed 7", input: input)
-  expect run.exit_code == 0 and run.stderr == ""
-  run.stdout.cut_text(game.hint).1 else panic("the hint comes first")
 }
 
 test "a guest who has been served can be invited, and the booking is kept" with scenarios {
@@ -460,30 +483,6 @@ test "a guest who has been served can be invited, and the booking is kept" with 
       At the market, by the lot (you have 32d):
       """)
   })
-}
-
-// Writes a save from before there were feasts, with Gran's pot and this much water.
-fn write_older_save(fields: Str, liters: Size, entries: Str) {
-  batches = [
-    `{"ingredient":"stock","day":0,"amount":4000000,"cooked":2,"scorched":0}`,
-    `{"ingredient":"salt","day":0,"amount":120000,"cooked":2,"scorched":0}`,
-    `{"ingredient":"onions","day":0,"amount":1200000,"cooked":90,"scorched":0}`,
-    `{"ingredient":"barley","day":0,"amount":700000,"cooked":120,"scorched":0}`,
-    `{"ingredient":"carrots","day":0,"amount":1100000,"cooked":80,"scorched":0}`,
-    `{"ingredient":"mutton","day":0,"amount":900000,"cooked":80,"scorched":0}`,
-  ]
-  write_file(
-    "inn",
-    `{"seed":7,`
-      + fields
-      + `,"pot":{"stew":{"water":`
-      + "{liters}000000"
-      + `,"batches":[`
-      + batches.join(",")
-      + `]}},"book":{"entries":`
-      + entries
-      + `}}`,
-  )
 }
 
 test "inviting and canceling give the first refusal that applies" with scenarios {
@@ -783,7 +782,7 @@ test "a feast's day can't be shut, and wood that can't be paid for is mentioned 
   with_game(() => {
     write_older_save(`"day":6,"purse":41,"renown":20,"heat":"simmer"`, liters: 19, `[["brask",0]]`)
     _ = carry_on("invite brask monday\nshut\nshut\n")
-    saved = read_file("inn") else panic("it was saved")
+    saved = saved_text()
     expect carry_on("shut\n")
       == "You can't pay 5d for today's wood. Lower the heat: embers are free.\n"
     expect read_file("inn") == saved
@@ -1211,7 +1210,7 @@ test "shutting isn't warned of if opening burns too, or if neither does" with sc
 test "the warning about shutting comes before the one about wood" with scenarios {
   with_game(() => {
     _ = carry_on(run_low)
-    saved = read_file("inn") else panic("it was saved")
+    saved = saved_text()
     write_file("inn", saved.replace(`"purse":128`, `"purse":4`))
     expect carry_on(each("taste\n", "taste tansy\n")).ends_with("""
       There won't be enough to go round.
@@ -1227,7 +1226,7 @@ test "the warning about shutting comes before the one about wood" with scenarios
 test "shutting isn't warned of on the day of a feast" with scenarios {
   with_game(() => {
     _ = carry_on(run_low)
-    saved = read_file("inn") else panic("it was saved")
+    saved = saved_text()
     write_file("inn", saved.replace("]]}}", `]]},"feasts":[{"host":"gudrun","day":4,"paid":30}]}`))
     expect carry_on("taste\nshut\n").ends_with("""
         (* noticeable, ** strong, *** overpowering)
