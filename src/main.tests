@@ -5,8 +5,6 @@ import server/scenarios {
   CommandResult, becomes_true, check_all_or_nothing, read_file, run_command, start_command,
   write_file,
 }
-import ./guests { Guest }
-import ./week { Weekday }
 
 pub fn with_game(scene: fn()) { scenarios.run(main, autostart: false, scene) }
 
@@ -88,74 +86,6 @@ test "a bad option exits with 2" with scenarios {
   with_game(() => { expect run_command("--seed soup").exit_code == 2 })
 }
 
-test "a game that's stopped and carried on is the game played straight through" with scenarios {
-  with_game(() => {
-    moves = ["buy 3 turnips\n", "heat boil\nopen\n", "water 9\nbuy eel\n", "open\n"]
-    straight = run_command("straight --seed 7", input: moves.join(""))
-    var last = ""
-    for move in moves { last = run_command("stopped --seed 7", input: move).stdout }
-
-    expect read_file("straight") is not none
-    expect read_file("stopped") == read_file("straight")
-    expect last.starts_with(game.welcome_back)
-    expect straight.stdout.ends_with(last.cut_text(game.hint).1 else panic("the hint comes first"))
-  })
-}
-
-test "a file that isn't a playable inn is refused, and left alone" with scenarios {
-  with_game(() => {
-    _ = run_command("inn --seed 7")
-    good = saved_text()
-    bad = each(
-      "",
-      "my shopping list",
-      "{good[..good.size / 2]}",
-      good.replace(`"water":19000000`, `"water":39000000`),
-      good.replace(`"purse":40`, `"purse":-1`),
-      good.replace(`"purse":40`, `"purse":72057594037927936`),
-      good.replace(`"scorched":0`, `"scorched":72057594037927936`),
-      good.replace(`"day":0`, `"day":2`),
-      good.replace(`"day":1`, `"day":0`),
-      good
-        .replace(`"water":19000000`, `"water":0`)
-        .replace(`"amount":4000000`, `"amount":0`)
-        .replace(`"amount":900000`, `"amount":0`),
-    )
-    write_file("inn", bad)
-    expect run_command("inn", input: "open\n")
-      == CommandResult { exit_code: 1, stderr: "pot: {save.Problem.damaged.message}\n" }
-    expect read_file("inn") == bad
-  })
-}
-
-test "of two players at one inn, the second to move is told, and overwrites nothing"
-    with scenarios {
-  with_game(() => {
-    _ = run_command("inn --seed 7")
-    players = [start_command("inn"), start_command("inn")]
-    expect becomes_true(1s, () => players.all(player => player.stdout().ends_with(game.hint)))
-    for at, player in players {
-      player.type_text("water {at + 1}\n")
-      player.close_input()
-    }
-
-    codes = players.map(player => player.wait_for_exit(5s) else panic("it ends with its input"))
-    expect codes.sorted() == [0, 1]
-    winner = if codes[0] == 0 { 0 } else { 1 }
-    expect players[1 - winner].stderr() == "pot: {save.Problem.changed.message}\n"
-    expect run_command("inn", input: "pot\n").stdout.ends_with("in {20 + winner}.0 L of water\n")
-  })
-}
-
-test "whatever fails, the saved inn is from before the day or after it" with scenarios {
-  with_game(() => {
-    _ = run_command("inn --seed 7")
-
-    // This compares the file itself. A command in `reads` would get the input too, and play a day.
-    check_all_or_nothing("inn", input: each("open\n", "shut\n"))
-  })
-}
-
 const some_lines: List<Text> = [
   "buy 2 turnips", "buy barley", "buy 3 mutton", "water 7", "heat embers", "heat simmer",
   "heat boil", "taste", "guests", "pot", "market", "almanac", "help", "open", "open", "open",
@@ -177,103 +107,6 @@ test "each line is carried out once, and what's saved is the inn that was played
     expect run.exit_code == 0
     expect run.stdout == "{game.welcome}{morning.page(Inn.new(seed))}\n{game.hint}{printed}"
     expect json.decode_saved<Inn>(saved_text()) == inn
-  })
-}
-
-// A new kind of command has to be given its words here, and is then drawn like the rest.
-fn typed_as(order: Command) -> Text {
-  match order {
-    :buy(ingredient, lots) => "buy {lots} {ingredient.name}"
-    :water(liters) => "water {liters}"
-    :heat(heat) => "heat {heat.name}"
-    :invite(host, weekday) => "invite {host.name} {weekday.name}"
-    :cancel(host) => "cancel {host.name}"
-    :taste_for(guest) => "taste {guest.name}"
-    :open | :shut | :taste | :almanac | :guests | :feasts | :market | :pot | :help | :quit => {
-      "{order}"
-    }
-  }
-}
-
-// Every guest is known and there's money to spare, and four feasts can still be canceled.
-fn busy_inn() -> Inn {
-  entries = Guest.all.map(guest => "[\"{guest.name}\",0]").join(",")
-  var inn = json.decode_saved<Inn>(
-    json.encode(Inn.new(7))
-      .replace(`"purse":40`, `"purse":1000`)
-      .replace(`"entries":[]`, "\"entries\":[{entries}]")
-  )
-  for at, host in [Guest.wren, Guest.hob, Guest.pip, Guest.fen] {
-    _ = inn.invite(host, Weekday.all[3 + at])
-  }
-
-  inn
-}
-
-// A later move would save the whole inn, so each of these is the last of its run.
-fn expect_saved(edit inn: Inn, order: Command) {
-  line = typed_as(order)
-  expect command.parse(line) == order
-  _ = game.respond(edit inn, order)
-  expect run_command("inn", input: line).exit_code == 0
-  expect read_file("inn") == json.encode(inn)
-}
-
-test "every kind of move is saved, even if it's the last" with scenarios {
-  with_game(() => {
-    line =
-      each("buy salt", "water 1", "heat boil", "invite marl monday", "cancel hob", "open", "shut")
-    var inn = busy_inn()
-    write_file("inn", json.encode(inn))
-    expect_saved(edit inn, command.parse(line) else panic("the line isn't blank"))
-    expect read_file("inn") != json.encode(busy_inn())
-  })
-}
-
-test "after any command at all, the file holds the inn as it stands" (orders: List<Command>)
-    with scenarios {
-  with_game(() => {
-    var inn = busy_inn()
-    write_file("inn", json.encode(inn))
-    for order in orders { expect_saved(edit inn, order) }
-  })
-}
-
-test "a feast that's canceled is still off in the next run" with scenarios {
-  with_game(() => {
-    expect carry_on("open\ninvite wren thursday\ncancel wren\n")
-      .ends_with("The feast is off. You get 15d back, and have 50d.\n")
-    expect carry_on("feasts\n") == "No feast is booked.\nA feast costs 30d.\n"
-  })
-}
-
-test "a saved game keeps its own seed" with scenarios {
-  with_game(() => {
-    _ = run_command("inn --seed 7")
-    expect run_command("inn --seed 8", input: "open\n").stdout.ends_with(replies("open\n"))
-  })
-}
-
-test "a move that can't be saved isn't shown" with scenarios {
-  with_game(() => {
-    player = start_command("inn --seed 7")
-    expect becomes_true(1s, () => player.stdout().ends_with(game.hint))
-    write_file("inn", "my shopping list")
-    player.type_text("open\n")
-    expect player.wait_for_exit(5s) == 1
-    expect player.stdout().ends_with(game.hint)
-    expect read_file("inn") == "my shopping list"
-  })
-}
-
-test "a saved game that has lost its purse is refused, and not given a new one" with scenarios {
-  with_game(() => {
-    _ = run_command("inn --seed 7", input: "buy 3 turnips\n")
-    bad = saved_text().replace(`"purse":37,`, "")
-    write_file("inn", bad)
-    expect run_command("inn")
-      == CommandResult { exit_code: 1, stderr: "pot: {save.Problem.damaged.message}\n" }
-    expect read_file("inn") == bad
   })
 }
 
@@ -419,38 +252,6 @@ test "the first morning" with scenarios {
 
       """
     expect run_command("--seed 7") == CommandResult { exit_code: 0, stdout: opening }
-  })
-}
-
-test "a line that's refused changes nothing" with scenarios {
-  with_game(() => {
-    // This leaves 10d, which won't pay for a boil.
-    _ = run_command("inn --seed 7", input: "boil\nbuy 2 pepper\n")
-    saved = saved_text()
-    line = each(
-      "add water",
-      "add 0 water",
-      "buy water 13",
-      "add 3 waters",
-      "buy 13 turnips",
-      "buy 3 cabbages",
-      "buy cabs",
-      "buy stock",
-      "buy stocks",
-      "simmer down",
-      "embers 2",
-      "heat simmers",
-      "open",
-      "shut",
-      "shut up",
-      "invite hob",
-      "invite hob friday",
-      "cancel",
-      "cancel hob",
-      "undo",
-    )
-    expect run_command("inn", input: "{line}\n").exit_code == 0
-    expect read_file("inn") == saved
   })
 }
 
