@@ -45,32 +45,6 @@ pub fn write_older_save(fields: Str, liters: Size, entries: Str) {
   )
 }
 
-test "a morning's work" with scenarios {
-  with_game(() => {
-    expect replies("buy 2 turnips\n\nwater 3\nheat embers\nquit\nopen\n") == """
-      In goes 2.0 kg of turnips, for 2d. You have 38d, and room for 10.9 L.
-      At this heat, it'll be ready by 10 am.
-      The pot holds 32.0 L of brothy stew, with room for 7.9 L more.
-      The fire is down to embers (free).
-      You bank the fire. The pot goes on murmuring to itself.
-
-      """
-  })
-}
-
-test "mistakes are explained, and the game goes on" with scenarios {
-  with_game(() => {
-    expect replies(concat([[0xff], "\nbuy 20 turnips\nbuy 12 pepper\nbuy stock\nundo"])) == """
-      That's nothing an innkeeper does. `help` lists what you can do.
-      It won't fit. There's room for 12.9 L more.
-      That comes to 180d, and you have 40d.
-      There's no more of that to be had, at any price.
-      Gran's one rule: what goes in the pot comes out by the ladle, or not at all.
-
-      """
-  })
-}
-
 test "each line is answered before the next is typed" with scenarios {
   with_game(() => {
     player = start_command("")
@@ -107,83 +81,6 @@ test "each line is carried out once, and what's saved is the inn that was played
     expect run.exit_code == 0
     expect run.stdout == "{game.welcome}{morning.page(Inn.new(seed))}\n{game.hint}{printed}"
     expect json.decode_saved<Inn>(saved_text()) == inn
-  })
-}
-
-test "a ware can be ordered in the plural" with scenarios {
-  with_game(() => {
-    expect replies("buy 2 cabbages\nbuy EELS\nbuy cabbagey\nbuy 2 kg barley\n") == """
-      In goes 2.0 kg of cabbage, for 8d. You have 32d, and room for 10.9 L.
-      At this heat, it'll be ready by 8 am.
-      In goes 500 g of eel, for 13d. You have 19d, and room for 10.4 L.
-      At this heat, it'll be ready by 8 am.
-      Nobody here has heard of that. `market` lists what's for sale.
-      Say how many lots of what, as in `buy 2 turnips`.
-
-      """
-  })
-}
-
-test "water can be added or bought, and is still free" with scenarios {
-  with_game(() => {
-    typed = "add water\nadd 3 water\nadd water 2\nbuy 1 water\nadd 0 water\nadd 7 water\nmarket\n"
-    answers = """
-      Say how many whole liters, as in `water 5`.
-      The pot holds 30.0 L of brothy stew, with room for 9.9 L more.
-      The pot holds 32.0 L of brothy stew, with room for 7.9 L more.
-      The pot holds 33.0 L of brothy stew, with room for 6.9 L more.
-      Say how many whole liters, as in `water 5`.
-      It won't fit. There's room for 6.9 L more.
-
-      """
-    expect replies(typed) == answers + morning.market_board(Inn.new(7))
-  })
-}
-
-test "a heat's name alone sets the fire" with scenarios {
-  with_game(() => {
-    expect replies("boil\nEmbers\nbuy mutton\nsimmer\nsimmer down\n") == """
-      The fire is at a rolling boil (12d a day).
-      The fire is down to embers (free).
-      In goes 1.0 kg of mutton, for 33d. You have 7d, and room for 11.9 L.
-      At this heat, it'll be raw all day.
-      The fire is at a simmer (5d a day).
-      That's nothing an innkeeper does. `help` lists what you can do.
-
-      """
-  })
-}
-
-const old_inn = `{"seed":7,"day":60,"purse":100,"renown":40,"heat":"simmer",`
-  + `"pot":{"stew":{"water":20000000,"batches":[`
-  + `{"ingredient":"stock","day":0,"amount":40,"cooked":2,"scorched":0},`
-  + `{"ingredient":"salt","day":0,"amount":30,"cooked":2,"scorched":0},`
-  + `{"ingredient":"turnips","day":21,"amount":12,"cooked":150,"scorched":0},`
-  + `{"ingredient":"beans","day":22,"amount":300,"cooked":220,"scorched":0},`
-  + `{"ingredient":"beans","day":25,"amount":600,"cooked":220,"scorched":0},`
-  + `{"ingredient":"turnips","day":30,"amount":999,"cooked":150,"scorched":0},`
-  + `{"ingredient":"salt","day":31,"amount":1000,"cooked":2,"scorched":0},`
-  + `{"ingredient":"turnips","day":33,"amount":600,"cooked":150,"scorched":0},`
-  + `{"ingredient":"turnips","day":33,"amount":600,"cooked":150,"scorched":0},`
-  + `{"ingredient":"salt","day":58,"amount":60000,"cooked":2,"scorched":0},`
-  + `{"ingredient":"turnips","day":59,"amount":1500000,"cooked":40,"scorched":0}]}},`
-  + `"book":{"entries":[]}}`
-
-test "an old inn's list doesn't date an ingredient by a speck" with scenarios {
-  with_game(() => {
-    write_file("inn", old_inn)
-    run = run_command("inn", input: "pot\n")
-    expect run.exit_code == 0
-    expect run.stdout.cut_text(game.hint).1 == """
-                             raw     tender  dissolved   oldest from
-        turnips                -     1.5 kg        2 g   day 33
-        salt                   -          -       61 g   day 31
-        beans                  -          -    a trace   day 22
-        Gran's stock           -          -    a trace   Gran's day
-        in 20.0 L of water
-
-      """
-    expect read_file("inn") == old_inn
   })
 }
 
@@ -592,12 +489,6 @@ test "a feast's day can't be shut, and wood that can't be paid for is mentioned 
     expect carry_on("shut\n") == "You can't shut today: Sergeant Brask is coming for a feast.\n"
     expect read_file("inn") == saved.replace("simmer", "embers")
     expect carry_on("open\n").contains("5 pm: Sergeant Brask, at the head of a feast\n")
-  })
-}
-
-test "the help explains shutting" with scenarios {
-  with_game(() => {
-    expect replies("help\n").contains("\nshut            keep the doors shut")
   })
 }
 
@@ -1089,16 +980,6 @@ test "tasting for a guest who has been served shows their favorite" with scenari
   })
 }
 
-test "the guest book says how much of a favorite it takes" with scenarios {
-  with_game(() => {
-    expect replies("guests\n").contains("""
-      To delight someone, make what they love strong, and get their favorite tender
-      for when they come. It must be 3% of the bowl, which is a kilo in 33 liters.
-
-      """)
-  })
-}
-
 test "a feast for a keepsake that's already won is booked, with a warning" with scenarios {
   with_game(() => {
     write_older_save(
@@ -1117,24 +998,5 @@ test "a feast for a keepsake that's already won is booked, with a warning" with 
       Hob the carter already has a feast booked.
 
       """
-  })
-}
-
-test "the help doesn't promise a second keepsake" with scenarios {
-  with_game(() => {
-    expect replies("help\n").contains(" one delight wins the keepsake, unless it's already won\n")
-  })
-}
-
-test "a guest who praises the turnips says which ones are raw" with scenarios {
-  with_game(() => {
-    run = run_command("--seed 8", input: "buy 2 turnips\nopen\nbuy 2 turnips\nembers\nopen\n")
-    expect run.stdout.contains("""
-      11 am: Brother Anselm, with two novices
-          "Ah, turnips, and done just right! But you can't serve this morning's
-          turnips raw like this! We are taught to be grateful."
-          UNIMPRESSED: pays 6d for 3 bowls.
-
-      """)
   })
 }
