@@ -3,8 +3,7 @@
 import json
 import random
 import server/scenarios {
-  CommandResult, becomes_true, check_all_or_nothing, read_file, run_command, start_command,
-  write_file,
+  CommandResult, becomes_true, read_file, run_command, start_command, write_file,
 }
 
 pub fn with_game(scene: fn()) { scenarios.run(main, autostart: false, scene) }

@@ -1,17 +1,7 @@
 // What the guests say, and the list of what's left in the pot.
-import json
-import server/scenarios {
-  CommandResult, becomes_true, check_all_or_nothing, read_file, run_command, start_command,
-  write_file,
-}
-import ../command { Command }
+import server/scenarios { read_file, run_command, write_file }
 import ../game
-import ../guests { Guest }
-import ../inn { Inn }
-import ../main { carry_on, replies, saved_text, with_game, write_older_save }
-import ../morning
-import ../save
-import ../week { Weekday }
+import ../main { with_game }
 
 const old_inn = `{"seed":7,"day":60,"purse":100,"renown":40,"heat":"simmer",`
   + `"pot":{"stew":{"water":20000000,"batches":[`

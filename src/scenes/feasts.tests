@@ -1,17 +1,6 @@
 // Booking, canceling and holding feasts.
-import json
-import server/scenarios {
-  CommandResult, becomes_true, check_all_or_nothing, read_file, run_command, start_command,
-  write_file,
-}
-import ../command { Command }
-import ../game
-import ../guests { Guest }
-import ../inn { Inn }
-import ../main { carry_on, replies, saved_text, with_game, write_older_save }
-import ../morning
-import ../save
-import ../week { Weekday }
+import server/scenarios { run_command }
+import ../main { carry_on, with_game, write_older_save }
 
 test "a guest who has been served can be invited, and the booking is kept" with scenarios {
   with_game(() => {

@@ -1,17 +1,6 @@
 // What `taste` foretells, and what it warns of.
-import json
-import server/scenarios {
-  CommandResult, becomes_true, check_all_or_nothing, read_file, run_command, start_command,
-  write_file,
-}
-import ../command { Command }
-import ../game
-import ../guests { Guest }
-import ../inn { Inn }
+import server/scenarios { write_file }
 import ../main { carry_on, replies, saved_text, with_game, write_older_save }
-import ../morning
-import ../save
-import ../week { Weekday }
 
 // The pot is so low that an open day ladles it down to the dregs, where it stops thickening.
 const run_low = "open\nopen\nopen\nwater 1\n"

@@ -8,8 +8,7 @@ import ../command { Command }
 import ../game
 import ../guests { Guest }
 import ../inn { Inn }
-import ../main { carry_on, replies, saved_text, with_game, write_older_save }
-import ../morning
+import ../main { carry_on, replies, saved_text, with_game }
 import ../save
 import ../week { Weekday }
 

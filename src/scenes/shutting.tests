@@ -1,17 +1,6 @@
 // Days that pass with the doors shut.
-import json
-import server/scenarios {
-  CommandResult, becomes_true, check_all_or_nothing, read_file, run_command, start_command,
-  write_file,
-}
-import ../command { Command }
-import ../game
-import ../guests { Guest }
-import ../inn { Inn }
+import server/scenarios { read_file, write_file }
 import ../main { carry_on, replies, saved_text, with_game, write_older_save }
-import ../morning
-import ../save
-import ../week { Weekday }
 
 test "bones get on with it behind shut doors, and are tender for the next day's guests"
     with scenarios {

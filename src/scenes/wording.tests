@@ -1,17 +1,8 @@
 // The ways to word a command, and what the game says in answer.
-import json
-import server/scenarios {
-  CommandResult, becomes_true, check_all_or_nothing, read_file, run_command, start_command,
-  write_file,
-}
-import ../command { Command }
-import ../game
-import ../guests { Guest }
+import server/scenarios
 import ../inn { Inn }
-import ../main { carry_on, replies, saved_text, with_game, write_older_save }
+import ../main { replies, with_game }
 import ../morning
-import ../save
-import ../week { Weekday }
 
 test "a morning's work" with scenarios {
   with_game(() => {
