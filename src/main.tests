@@ -21,6 +21,20 @@ pub fn carry_on(input: Str) -> Text { replies(input, args: "inn --seed 7") }
 
 pub fn saved_text() -> Text { read_file("inn") else panic("the game was saved") }
 
+pub fn saved_inn() -> Inn {
+  json.decode_saved<Inn>(saved_text()) catch _ { panic("it's an inn") }
+}
+
+// Carries on with input that ends by passing one day. The next morning's road and market have to be
+// those of the saved inn, and are then left off. morning.tests checks what they say.
+pub fn until_morning(input: Str) -> Text {
+  reply = carry_on(input)
+  expect reply.ends_with(morning.page(saved_inn()))
+
+  [told, _] = reply.split_text("\nOn the road today").list() else panic("one day passes")
+  told
+}
+
 // Writes a save from before there were feasts, with Gran's pot and this much water.
 pub fn write_older_save(fields: Str, liters: Size, entries: Str) {
   batches = [
@@ -116,7 +130,7 @@ test "each line is carried out once, and what's saved is the inn that was played
     run = run_command("inn --seed {seed}", input: typed)
     expect run.exit_code == 0
     expect run.stdout == "{game.welcome}{morning.page(Inn.new(seed))}\n{game.hint}{printed}"
-    expect json.decode_saved<Inn>(saved_text()) == inn
+    expect saved_inn() == inn
   })
 }
 

@@ -25,6 +25,39 @@ fn parts(inn: Inn) -> List<Text> {
 
 fn liters(amount: Int) -> Text { "{amount / 1_000_000}.{amount / 100_000 % 10} L" }
 
+test "the page is laid out in columns, with the tastes of those who have been served" {
+  var inn = Inn.new(7)
+  inn.buy(:bones, 3)
+  _ = inn.shut()
+  inn.set_heat(:embers)
+  _ = inn.open()
+  expect page(inn) == """
+
+    == Wednesday morning, day 3 ==================================================
+    The pot holds 21.6 L of hearty stew, with room for 18.3 L more. The fire is
+    down to embers (free).
+
+    On the road today, wanting 13 bowls:
+      11 am  Wren the post-rider     fiery, says Gran's book
+       1 pm  Lady Odile              herby, hearty, mutton; not earthy
+       2 pm  Pip the goose-girl      sweet, says Gran's book
+       9 pm  Fen the fiddler         sweet, says Gran's book
+    Tomorrow you can count on Tansy the herbwife, Gudrun the drover and Quill the
+    tax clerk.
+
+    At the market, by the lot (you have 41d):
+      turnips    1.0 kg   4d scarce     beans      1.0 kg   4d cheap!
+      cabbage    1.0 kg   4d            bones      1.0 kg   9d
+      potatoes   1.0 kg   5d            eel         500 g  10d
+      carrots    1.0 kg   8d            bacon       500 g  22d
+      onions     1.0 kg   9d            mutton     1.0 kg  30d
+      apples     1.0 kg  10d            thyme       100 g  11d
+      mushrooms   500 g  13d            pepper       50 g  17d
+      barley      500 g   6d            salt         50 g   2d
+
+    """
+}
+
 test "the morning page is true of the day, the pot and the wood" (seed: u64) {
   set_time_limit(120s)
   for before in careless.mornings(seed) {

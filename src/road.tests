@@ -12,6 +12,19 @@ test "a better name draws more parties" {
   expect [0, 19, 20, 60, 100].map(renown => travelers(7, 1, renown).size) == [3, 3, 4, 6, 8]
 }
 
+// A saved game holds only its seed, so a change here would change who comes in a game in progress.
+test "a seed's travelers last" {
+  expect travelers(7, 2, renown: 20) == [:hob, :odile, :gudrun, :quill]
+  expect travelers(7, 3, renown: each(20, 30)) == [:wren, :odile, :pip, :fen]
+  expect travelers(7, 4, renown: 20) == [:tansy, :yusra, :gudrun, :quill]
+  expect travelers(7, 14, renown: 81) == [:hob, :tansy, :marl, :brask, :yusra, :quill, :fen]
+
+  expect sure_to_come(7, 3) == [:wren, :odile, :fen]
+  expect sure_to_come(7, 4) == [:tansy, :gudrun, :quill]
+  expect sure_to_come(7, 5) == [:pip, :yusra, :fen]
+  expect sure_to_come(7, 15) == [:odile, :quill, :fen]
+}
+
 test "a decent bowl builds a name, and an empty one costs it" {
   var stewing = Pot.inherited()
   fed = service.run(edit stewing, :simmer, [:pip], host: none)

@@ -1,11 +1,11 @@
 // Days that pass with the doors shut.
 import server/scenarios { read_file, write_file }
-import ../main { carry_on, replies, saved_text, with_game, write_older_save }
+import ../main { carry_on, saved_text, until_morning, with_game, write_older_save }
 
 test "bones get on with it behind shut doors, and are tender for the next day's guests"
     with scenarios {
   with_game(() => {
-    expect carry_on("buy 3 bones\nshut\n") == """
+    expect until_morning("buy 3 bones\nshut\n") == """
       In goes 3.0 kg of bones, for 33d. You have 7d, and room for 9.9 L.
       At this heat, it'll be raw all day.
 
@@ -27,25 +27,8 @@ test "bones get on with it behind shut doors, and are tender for the next day's 
       The pot holds 27.4 L of brothy stew, with room for 12.5 L more. The fire is at
       a simmer (5d a day).
 
-      On the road today, wanting 13 bowls:
-         noon  Hob the carter          savory, says Gran's book
-         1 pm  Lady Odile              herby, says Gran's book
-         7 pm  Gudrun the drover       earthy, says Gran's book
-         8 pm  Quill the tax clerk     sour, says Gran's book
-      Tomorrow you can count on Wren the post-rider, Lady Odile and Fen the fiddler.
-
-      At the market, by the lot (you have 2d):
-        turnips    1.0 kg   2d            beans      1.0 kg   8d
-        cabbage    1.0 kg   5d            bones      1.0 kg  12d
-        potatoes   1.0 kg   6d            eel         500 g  13d
-        carrots    1.0 kg   9d            bacon       500 g  26d
-        onions     1.0 kg  16d scarce     mutton     1.0 kg  27d
-        apples     1.0 kg   9d            thyme       100 g  14d
-        mushrooms   500 g  12d            pepper       50 g  18d
-        barley      500 g   3d cheap!     salt         50 g   2d
-
       """
-    expect carry_on("pot\nshut\nembers\ntaste\nopen\n") == """
+    expect carry_on("pot\nshut\nembers\ntaste\n") == """
                              raw     tender  dissolved   oldest from
         Gran's stock           -          -     4.0 kg   Gran's day
         bones                  -     3.0 kg          -   day 1
@@ -71,6 +54,9 @@ test "bones get on with it behind shut doors, and are tender for the next day's 
         raw                0%            0%            0%            0%
         tender            20%           20%           14%           14%
         (* noticeable, ** strong, *** overpowering)
+
+      """
+    expect until_morning("open\n") == """
 
       == Tuesday's guests ==========================================================
       noon: Hob the carter, with his two sons
@@ -110,31 +96,13 @@ test "bones get on with it behind shut doors, and are tender for the next day's 
       The pot holds 21.6 L of hearty stew, with room for 18.3 L more. The fire is
       down to embers (free).
 
-      On the road today, wanting 13 bowls:
-        11 am  Wren the post-rider     fiery, says Gran's book
-         1 pm  Lady Odile              herby, hearty, mutton; not earthy
-         2 pm  Pip the goose-girl      sweet, says Gran's book
-         9 pm  Fen the fiddler         sweet, says Gran's book
-      Tomorrow you can count on Tansy the herbwife, Gudrun the drover and Quill the
-      tax clerk.
-
-      At the market, by the lot (you have 41d):
-        turnips    1.0 kg   4d scarce     beans      1.0 kg   4d cheap!
-        cabbage    1.0 kg   4d            bones      1.0 kg   9d
-        potatoes   1.0 kg   5d            eel         500 g  10d
-        carrots    1.0 kg   8d            bacon       500 g  22d
-        onions     1.0 kg   9d            mutton     1.0 kg  30d
-        apples     1.0 kg  10d            thyme       100 g  11d
-        mushrooms   500 g  13d            pepper       50 g  17d
-        barley      500 g   6d            salt         50 g   2d
-
       """
   })
 }
 
 test "the doors can be shut for days running, by that one word in any case" with scenarios {
   with_game(() => {
-    expect replies("shut up\nshut 2\nembers\nSHUT\nShut\nboil\nshut\n") == """
+    expect until_morning("shut up\nshut 2\nembers\nSHUT\n") == """
       That's nothing an innkeeper does. `help` lists what you can do.
       That's nothing an innkeeper does. `help` lists what you can do.
       The fire is down to embers (free).
@@ -156,22 +124,8 @@ test "the doors can be shut for days running, by that one word in any case" with
       The pot holds 26.4 L of brothy stew, with room for 13.5 L more. The fire is
       down to embers (free).
 
-      On the road today, wanting 13 bowls:
-         noon  Hob the carter          savory, says Gran's book
-         1 pm  Lady Odile              herby, says Gran's book
-         7 pm  Gudrun the drover       earthy, says Gran's book
-         8 pm  Quill the tax clerk     sour, says Gran's book
-      Tomorrow you can count on Wren the post-rider, Lady Odile and Fen the fiddler.
-
-      At the market, by the lot (you have 40d):
-        turnips    1.0 kg   2d            beans      1.0 kg   8d
-        cabbage    1.0 kg   5d            bones      1.0 kg  12d
-        potatoes   1.0 kg   6d            eel         500 g  13d
-        carrots    1.0 kg   9d            bacon       500 g  26d
-        onions     1.0 kg  16d scarce     mutton     1.0 kg  27d
-        apples     1.0 kg   9d            thyme       100 g  14d
-        mushrooms   500 g  12d            pepper       50 g  18d
-        barley      500 g   3d cheap!     salt         50 g   2d
+      """
+    expect until_morning("Shut\n") == """
 
       == Tuesday, with the doors shut ==============================================
       The road goes by. You spend 0d on wood, and have 40d.
@@ -190,23 +144,8 @@ test "the doors can be shut for days running, by that one word in any case" with
       The pot holds 25.8 L of brothy stew, with room for 14.1 L more. The fire is
       down to embers (free).
 
-      On the road today, wanting 13 bowls:
-        11 am  Wren the post-rider     fiery, says Gran's book
-         1 pm  Lady Odile              herby, says Gran's book
-         2 pm  Pip the goose-girl      sweet, says Gran's book
-         9 pm  Fen the fiddler         sweet, says Gran's book
-      Tomorrow you can count on Tansy the herbwife, Gudrun the drover and Quill the
-      tax clerk.
-
-      At the market, by the lot (you have 40d):
-        turnips    1.0 kg   4d scarce     beans      1.0 kg   4d cheap!
-        cabbage    1.0 kg   4d            bones      1.0 kg   9d
-        potatoes   1.0 kg   5d            eel         500 g  10d
-        carrots    1.0 kg   8d            bacon       500 g  22d
-        onions     1.0 kg   9d            mutton     1.0 kg  30d
-        apples     1.0 kg  10d            thyme       100 g  11d
-        mushrooms   500 g  13d            pepper       50 g  17d
-        barley      500 g   6d            salt         50 g   2d
+      """
+    expect until_morning("boil\nshut\n") == """
       The fire is at a rolling boil (12d a day).
 
       == Wednesday, with the doors shut ============================================
@@ -226,24 +165,6 @@ test "the doors can be shut for days running, by that one word in any case" with
       The pot holds 17.6 L of thick stew, with room for 22.3 L more. The fire is at
       a rolling boil (12d a day).
 
-      On the road today, wanting 11 bowls:
-         1 pm  Tansy the herbwife      herby, says Gran's book
-         6 pm  Yusra the spice trader  fiery, says Gran's book
-         7 pm  Gudrun the drover       earthy, says Gran's book
-         8 pm  Quill the tax clerk     sour, says Gran's book
-      Tomorrow you can count on Pip the goose-girl, Yusra the spice trader and Fen
-      the fiddler.
-
-      At the market, by the lot (you have 28d):
-        turnips    1.0 kg   2d            beans      1.0 kg   7d
-        cabbage    1.0 kg   6d            bones      1.0 kg  20d scarce
-        potatoes   1.0 kg   5d            eel         500 g  13d
-        carrots    1.0 kg   4d cheap!     bacon       500 g  26d
-        onions     1.0 kg   6d            mutton     1.0 kg  27d
-        apples     1.0 kg  10d            thyme       100 g  11d
-        mushrooms   500 g  11d            pepper       50 g  21d
-        barley      500 g   6d            salt         50 g   2d
-
       """
   })
 }
@@ -251,7 +172,7 @@ test "the doors can be shut for days running, by that one word in any case" with
 test "a stew can burn with the doors shut, and the forecast is still of an open day"
     with scenarios {
   with_game(() => {
-    expect replies("buy 4 barley\nboil\nshut\ntaste\n") == """
+    expect until_morning("buy 4 barley\nboil\nshut\n") == """
       In goes 2.0 kg of barley, for 24d. You have 16d, and room for 10.9 L.
       At this heat, it'll be ready by 1 pm.
       The fire is at a rolling boil (12d a day).
@@ -276,22 +197,8 @@ test "a stew can burn with the doors shut, and the forecast is still of an open 
       The pot holds 20.8 L of stodgy stew, with room for 19.1 L more. The fire is at
       a rolling boil (12d a day).
 
-      On the road today, wanting 13 bowls:
-         noon  Hob the carter          savory, says Gran's book
-         1 pm  Lady Odile              herby, says Gran's book
-         7 pm  Gudrun the drover       earthy, says Gran's book
-         8 pm  Quill the tax clerk     sour, says Gran's book
-      Tomorrow you can count on Wren the post-rider, Lady Odile and Fen the fiddler.
-
-      At the market, by the lot (you have 4d):
-        turnips    1.0 kg   2d            beans      1.0 kg   8d
-        cabbage    1.0 kg   5d            bones      1.0 kg  12d
-        potatoes   1.0 kg   6d            eel         500 g  13d
-        carrots    1.0 kg   9d            bacon       500 g  26d
-        onions     1.0 kg  16d scarce     mutton     1.0 kg  27d
-        apples     1.0 kg   9d            thyme       100 g  14d
-        mushrooms   500 g  12d            pepper       50 g  18d
-        barley      500 g   3d cheap!     salt         50 g   2d
+      """
+    expect carry_on("taste\n") == """
       You taste it, and think ahead to the first guest and the last.
                          now          noon          8 pm      tomorrow
         savory            36 **         42 **         54 **         62 **
@@ -324,7 +231,7 @@ test "a shut day stops at the dregs, and can take the last penny" with scenarios
         + `{"ingredient":"cabbage","day":12,"amount":600000,"cooked":40,"scorched":0}]}},`
         + `"book":{"entries":[["hob",2],["pip",3]]}}`,
     )
-    expect carry_on("shut\nshut\nwater 10\n") == """
+    expect until_morning("shut\n") == """
 
       == Saturday, with the doors shut =============================================
       The road goes by. You spend 12d on wood, and have 0d.
@@ -339,25 +246,8 @@ test "a shut day stops at the dregs, and can take the last penny" with scenarios
       The pot holds 4.0 L of watery stew, with room for 36.0 L more. The fire is at
       a rolling boil (12d a day).
 
-      On the road today, wanting 22 bowls:
-         noon  Hob the carter          savory, thick, potatoes; not sour
-         1 pm  Tansy the herbwife      herby, says Gran's book
-         4 pm  Marl the ferryman       sour, says Gran's book
-         5 pm  Sergeant Brask          savory, says Gran's book
-         6 pm  Yusra the spice trader  fiery, says Gran's book
-         8 pm  Quill the tax clerk     sour, says Gran's book
-         9 pm  Fen the fiddler         sweet, says Gran's book
-      Tomorrow you can count on Lady Odile, Quill the tax clerk and Fen the fiddler.
-
-      At the market, by the lot (you have 0d):
-        turnips    1.0 kg   2d            beans      1.0 kg   7d
-        cabbage    1.0 kg   2d cheap!     bones      1.0 kg  10d
-        potatoes   1.0 kg   6d            eel         500 g  13d
-        carrots    1.0 kg   8d            bacon       500 g  20d
-        onions     1.0 kg   7d            mutton     1.0 kg  34d
-        apples     1.0 kg   9d            thyme       100 g  14d
-        mushrooms   500 g  14d            pepper       50 g  36d scarce
-        barley      500 g   5d            salt         50 g   2d
+      """
+    expect carry_on("shut\nwater 10\n") == """
       You can't pay 12d for today's wood. Lower the heat: embers are free.
       The pot holds 14.0 L of watery stew, with room for 26.0 L more.
 
