@@ -1,8 +1,7 @@
 // Inns that are kept at random, so that they burn, run dry and serve raw food, even at feasts.
-import json
 import random
 import ./guests { Guest }
-import ./inn { Inn }
+import ./inn { Inn, inn_with }
 import ./pantry { Ingredient }
 import ./pot { Heat }
 import ./taste
@@ -45,13 +44,7 @@ pub fn mornings(seed: u64) -> List<Inn> {
 
 // It's well enough off to fill the week, and a few guests are one delight from a keepsake.
 pub fn rich_inn(seed: u64) -> Inn {
-  json.decode_saved<Inn>(
-    json.encode(Inn.new(seed))
-      .replace(`"purse":40`, `"purse":1500`)
-      .replace(`"entries":[]`, `"entries":[["pip",2],["hob",2],["anselm",2],["fen",3]]`)
-  ) catch _ {
-    panic("it's a playable inn")
-  }
+  inn_with(Inn.new(seed), purse: 1500, served: [(:pip, 2), (:hob, 2), (:anselm, 2), (:fen, 3)])
 }
 
 // An inn whose stew is kept low and on the edge of burning, on each of forty days. That's where an

@@ -3,7 +3,7 @@ import random
 import ./careless
 import ./command
 import ./game
-import ./inn { Evening, Inn }
+import ./inn { Evening, Inn, inn_with }
 
 const weekdays: List<Text> = [
   "Monday", "Tuesday", "Wednesday", "Thursday", "Friday", "Saturday", "Sunday",
@@ -129,11 +129,7 @@ test "every feast that's paid for is held once on its day, or canceled for half"
 
 test "a feast is booked without a warning just when a delight at it would win a keepsake" {
   (host, delights) = (each(Guest.all), each(0..=3))
-  var inn = json.decode_saved<Inn>(
-    json.encode(Inn.new(7))
-      .replace(`"purse":40`, `"purse":200`)
-      .replace(`"entries":[]`, "\"entries\":[[\"{host.name}\",{delights}]]")
-  )
+  var inn = inn_with(purse: 200, served: [(host, delights)])
   reply = game.respond(edit inn, :invite(host, :friday))
   expect careless.is_host(inn, host, day: 5)
 

@@ -91,21 +91,3 @@ pub fn GuestBook.sign_all(edit self, visits: [Visit], host: Guest?) -> List<Gues
 
   givers
 }
-
-test "the third delight brings a keepsake, and the fourth doesn't" {
-  var book = GuestBook.new()
-  opinions: List<Verdict> = [:delighted, :disgusted, :delighted, :pleased, :delighted, :delighted]
-  expect opinions.map(opinion => book.sign(:hob, opinion))
-    == [false, false, false, false, true, false]
-  expect book.keepsakes() == 1
-}
-
-test "a delight at a feast wins the keepsake at once, and never a second" {
-  var book = GuestBook.new()
-  for _ in 0..each(0..3) { _ = book.sign(:hob, :delighted) }
-  expect not book.sign(:hob, :pleased, host: :hob)
-  expect not book.sign(:pip, :delighted, host: :hob)
-  expect book.sign(:hob, :delighted, host: :hob)
-  expect not book.sign(:hob, :delighted, host: :hob)
-  expect (book.delights(:hob), book.delights(:pip)) == (3, 1)
-}

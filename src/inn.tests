@@ -1,7 +1,34 @@
 import random
 import ./careless
+import ./guest_book { Delights }
 import ./pot { gram, kilogram }
 import ./taste
+
+// Sets up an inn for a test in any module. It's the `base`, but for what's named. Each guest in
+// `served` comes with their delights so far, and they and the `feasts` are added to the base's.
+pub fn inn_with(
+  base: Inn = Inn.new(7),
+  day: Size? = none,
+  purse: Size? = none,
+  renown: Renown? = none,
+  heat: Heat? = none,
+  stew: Stew? = none,
+  served: [(Guest, Delights)] = [],
+  feasts: [Feast] = [],
+) -> Inn {
+  var made = Inn {
+    ..base,
+    day: day else base.day,
+    purse: purse else base.purse,
+    renown: renown else base.renown,
+    heat: heat else base.heat,
+    pot: pot.holding(stew else base.pot.stew),
+    book: guest_book.with_entries(base.book, served),
+  }
+
+  for feast in feasts { made.diary.value.write(feast) }
+  made
+}
 
 test "a purchase is paid for, and goes into the pot raw" {
   var inn = Inn.new(7)
@@ -123,10 +150,9 @@ test "a careless hundred days go as the plain version says" (seed: u64) {
 
 // It's Wednesday, day 10. Everyone but Marl has been served, and Pip has left her keepsake.
 fn well_known(seed: u64, purse: Size) -> Inn {
-  var book = GuestBook.new()
-  for guest in Guest.all.filter(each => each != :marl) { _ = book.sign(guest, :content) }
-  for _ in 0..3 { _ = book.sign(:pip, :delighted) }
-  Inn { seed, day: 10, purse, pot: Pot.inherited(), book }
+  served: List<(Guest, Delights)> =
+    Guest.all.filter(each => each != :marl).map(each => (each, if each == :pip { 3 } else { 0 }))
+  inn_with(Inn.new(seed), day: 10, purse: purse, served: served)
 }
 
 test "a feast is paid for at once, and today's weekday means next week's" {

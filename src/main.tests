@@ -19,6 +19,8 @@ pub fn replies(input: [u8], args: Str = "--seed 7") -> Text {
 // The same for the game that's kept in the file `inn`, which is begun if it isn't there.
 pub fn carry_on(input: Str) -> Text { replies(input, args: "inn --seed 7") }
 
+pub fn write_save(inn: Inn) { write_file("inn", json.encode(inn)) }
+
 pub fn saved_text() -> Text { read_file("inn") else panic("the game was saved") }
 
 pub fn saved_inn() -> Inn {
@@ -33,30 +35,6 @@ pub fn until_morning(input: Str) -> Text {
 
   [told, _] = reply.split_text("\nOn the road today").list() else panic("one day passes")
   told
-}
-
-// Writes a save from before there were feasts, with Gran's pot and this much water.
-pub fn write_older_save(fields: Str, liters: Size, entries: Str) {
-  batches = [
-    `{"ingredient":"stock","day":0,"amount":4000000,"cooked":2,"scorched":0}`,
-    `{"ingredient":"salt","day":0,"amount":120000,"cooked":2,"scorched":0}`,
-    `{"ingredient":"onions","day":0,"amount":1200000,"cooked":90,"scorched":0}`,
-    `{"ingredient":"barley","day":0,"amount":700000,"cooked":120,"scorched":0}`,
-    `{"ingredient":"carrots","day":0,"amount":1100000,"cooked":80,"scorched":0}`,
-    `{"ingredient":"mutton","day":0,"amount":900000,"cooked":80,"scorched":0}`,
-  ]
-  write_file(
-    "inn",
-    `{"seed":7,`
-      + fields
-      + `,"pot":{"stew":{"water":`
-      + "{liters}000000"
-      + `,"batches":[`
-      + batches.join(",")
-      + `]}},"book":{"entries":`
-      + entries
-      + `}}`,
-  )
 }
 
 const some_lines: List<Text> = [

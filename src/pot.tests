@@ -1,3 +1,6 @@
+// For `inn_with`, since no other module can make a pot.
+pub fn holding(stew: Stew) -> Pot { Pot { stew } }
+
 fn Pot.cook_for(edit self, hours: Int, heat: Heat) {
   for _ in 0..hours { @cook_for_an_hour(heat) }
 }

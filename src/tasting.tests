@@ -1,8 +1,9 @@
-import json
 import ./careless
 import ./command { Command }
+import ./diary { Feast }
 import ./game
 import ./guests { tastes }
+import ./inn { inn_with }
 import ./pantry { Ingredient, Stage }
 import ./plain_verdict { average, level, percent, too_much }
 import ./pot { Batch, Heat, Pot, gram, kilogram }
@@ -259,17 +260,7 @@ test "a guest's own forecast shows the bowl that they then get, if any" (seed: u
 
 // Gran's pot on the day of a feast for this guest, who is therefore known and on the road.
 fn inn_awaiting(guest: Guest) -> Inn {
-  json.decode_saved<Inn>(
-    json.encode(Inn.new(7))
-      .replace(`"purse":40`, `"purse":200`)
-      .replace(
-        `"entries":[]}`,
-        `"entries":[["GUEST",0]]},"feasts":[{"host":"GUEST","day":1,"paid":30}]`,
-      )
-      .replace("GUEST", guest.name)
-  ) catch _ {
-    panic("it's a playable inn")
-  }
+  inn_with(purse: 200, served: [(guest, 0)], feasts: [Feast { host: guest, day: 1, paid: 30 }])
 }
 
 test "the favorite's row shows 3% or more just when it counts in the verdict" {

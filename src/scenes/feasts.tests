@@ -1,6 +1,13 @@
 // Booking, canceling and holding feasts.
 import server/scenarios { run_command }
-import ../main { carry_on, with_game, write_older_save }
+import ../guest_book { Delights }
+import ../guests { Guest }
+import ../inn { inn_with }
+import ../main { carry_on, with_game, write_save }
+import ../pot { Pot, Stew, liter }
+
+// What Gran left in the pot, in this much water.
+fn grans_stew(liters: Size) -> Stew { Stew { ..Pot.inherited().stew, water: liters * liter } }
 
 test "a guest who has been served can be invited, and the booking is kept" with scenarios {
   with_game(() => {
@@ -35,11 +42,12 @@ test "a guest who has been served can be invited, and the booking is kept" with 
 
 test "inviting and canceling give the first refusal that applies" with scenarios {
   with_game(() => {
-    write_older_save(
-      `"day":10,"purse":104,"renown":40,"heat":"simmer"`,
-      liters: 19,
-      `[["hob",1],["pip",3],["fen",0],["quill",3]]`,
-    )
+    write_save(inn_with(day: 10, purse: 104, renown: 40, served: [
+      (:hob, 1),
+      (:pip, 3),
+      (:fen, 0),
+      (:quill, 3),
+    ]))
     typed = [
       "invite hob",
       "invite gran friday",
@@ -93,12 +101,8 @@ test "inviting and canceling give the first refusal that applies" with scenarios
 
 test "a feast for a keepsake that's already won is booked, with a warning" with scenarios {
   with_game(() => {
-    write_older_save(
-      `"day":1,"purse":262,"renown":20,"heat":"simmer"`,
-      liters: 19,
-      `[["wren",3],["anselm",3],["hob",3],["tansy",3],["odile",3],["pip",3],["marl",3],`
-        + `["brask",3],["yusra",3],["gudrun",3],["quill",2]]`,
-    )
+    won = Guest.all.first_items(10).map(guest => (guest, Delights(3)))
+    write_save(inn_with(purse: 262, served: won + [(:quill, 2)]))
     expect carry_on("invite quill friday\ninvite hob thursday\ninvite hob saturday\n") == """
       Quill the tax clerk will feast here on Friday, day 5, wanting 6 bowls. That's
       130d, and you have 132d.
@@ -114,11 +118,7 @@ test "a feast for a keepsake that's already won is booked, with a warning" with 
 
 test "the refund is half of what was paid, though a keepsake has raised the price" with scenarios {
   with_game(() => {
-    write_older_save(
-      `"day":6,"purse":200,"renown":20,"heat":"simmer"`,
-      liters: 19,
-      `[["pip",2],["hob",0]]`,
-    )
+    write_save(inn_with(day: 6, purse: 200, served: [(:pip, 2), (:hob, 0)]))
     _ = carry_on("invite hob thursday\nbuy 1 barley\nopen\nbuy 3 carrots\nbuy 1 salt\nopen\n")
     expect carry_on("feasts\ncancel hob\ninvite hob thursday\n") == """
       Feasts booked:
@@ -208,7 +208,7 @@ test "a feast that's cooked for wins the keepsake, and the next costs more" with
 
 test "a host who was on the road anyway comes once, and may go short" with scenarios {
   with_game(() => {
-    write_older_save(`"day":6,"purse":100,"renown":20,"heat":"simmer"`, liters: 9, `[["brask",0]]`)
+    write_save(inn_with(day: 6, purse: 100, stew: grans_stew(liters: 9), served: [(:brask, 0)]))
     played = carry_on(
       "invite brask monday\nopen\nwater 8\nopen\n"
         + "water 2\ninvite brask monday\ncancel brask\ntaste\nopen\n"
@@ -276,10 +276,15 @@ test "a host who was on the road anyway comes once, and may go short" with scena
 
 test "a host who'll be turned away has no column, and costs three parties' renown" with scenarios {
   with_game(() => {
-    write_older_save(
-      `"day":11,"purse":100,"renown":96,"heat":"embers"`,
-      liters: 14,
-      `[["quill",1],["fen",0]]`,
+    write_save(
+      inn_with(
+        day: 11,
+        purse: 100,
+        renown: 96,
+        heat: :embers,
+        stew: grans_stew(liters: 14),
+        served: [(:quill, 1), (:fen, 0)],
+      )
     )
     played = carry_on("invite fen saturday\nopen\nwater 5\nopen\ntaste fen\nopen\n")
     expect played.contains("""

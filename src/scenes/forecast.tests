@@ -1,6 +1,8 @@
 // What `taste` foretells, and what it warns of.
-import server/scenarios { write_file }
-import ../main { carry_on, replies, saved_text, with_game, write_older_save }
+import server/scenarios
+import ../diary { Feast }
+import ../inn { inn_with }
+import ../main { carry_on, replies, saved_inn, with_game, write_save }
 
 // The pot is so low that an open day ladles it down to the dregs, where it stops thickening.
 const run_low = "open\nopen\nopen\nwater 1\n"
@@ -61,7 +63,7 @@ test "the stew can be tasted for anyone on today's road" with scenarios {
 
 test "tasting for a guest who has been served shows their favorite" with scenarios {
   with_game(() => {
-    write_older_save(`"day":1,"purse":40,"renown":20,"heat":"simmer"`, liters: 19, `[["yusra",0]]`)
+    write_save(inn_with(served: [(:yusra, 0)]))
     expect carry_on("buy 1 onions\nbuy 1 pepper\nwater 8\ntaste yusra\nbuy 1 onions\ntaste yusra\n")
       == """
         In goes 1.0 kg of onions, for 10d. You have 30d, and room for 11.9 L.
@@ -154,8 +156,7 @@ test "shutting isn't warned of if opening burns too, or if neither does" with sc
 test "the warning about shutting comes before the one about wood" with scenarios {
   with_game(() => {
     _ = carry_on(run_low)
-    saved = saved_text()
-    write_file("inn", saved.replace(`"purse":128`, `"purse":4`))
+    write_save(inn_with(saved_inn(), purse: 4))
     expect carry_on(each("taste\n", "taste tansy\n")).ends_with("""
       There won't be enough to go round.
       If you shut, it will catch and burn by 5 pm.
@@ -170,8 +171,7 @@ test "the warning about shutting comes before the one about wood" with scenarios
 test "shutting isn't warned of on the day of a feast" with scenarios {
   with_game(() => {
     _ = carry_on(run_low)
-    saved = saved_text()
-    write_file("inn", saved.replace("]]}}", `]]},"feasts":[{"host":"gudrun","day":4,"paid":30}]}`))
+    write_save(inn_with(saved_inn(), feasts: [Feast { host: :gudrun, day: 4, paid: 30 }]))
     expect carry_on("taste\nshut\n").ends_with("""
         (* noticeable, ** strong, *** overpowering)
       There won't be enough to go round.

@@ -5,10 +5,12 @@ import server/scenarios {
   write_file,
 }
 import ../command { Command }
+import ../diary { Feast }
 import ../game
+import ../guest_book { Delights }
 import ../guests { Guest }
-import ../inn { Inn }
-import ../main { carry_on, replies, saved_text, with_game }
+import ../inn { Inn, inn_with }
+import ../main { carry_on, replies, saved_inn, saved_text, with_game, write_save }
 import ../save
 import ../week { Weekday }
 
@@ -29,12 +31,7 @@ fn typed_as(order: Command) -> Text {
 
 // Every guest is known and there's money to spare, and four feasts can still be canceled.
 fn busy_inn() -> Inn {
-  entries = Guest.all.map(guest => "[\"{guest.name}\",0]").join(",")
-  var inn = json.decode_saved<Inn>(
-    json.encode(Inn.new(7))
-      .replace(`"purse":40`, `"purse":1000`)
-      .replace(`"entries":[]`, "\"entries\":[{entries}]")
-  )
+  var inn = inn_with(purse: 1000, served: Guest.all.map(guest => (guest, Delights(0))))
   for at, host in [Guest.wren, Guest.hob, Guest.pip, Guest.fen] {
     _ = inn.invite(host, Weekday.all[3 + at])
   }
@@ -72,12 +69,38 @@ test "a saved game keeps its own seed" with scenarios {
   })
 }
 
+// As the program wrote it before there were feasts.
+const older_save = `{"seed":7,"day":10,"purse":104,"renown":40,"heat":"simmer",`
+  + `"pot":{"stew":{"water":19000000,"batches":[`
+  + `{"ingredient":"stock","day":0,"amount":4000000,"cooked":2,"scorched":0},`
+  + `{"ingredient":"salt","day":0,"amount":120000,"cooked":2,"scorched":0},`
+  + `{"ingredient":"onions","day":0,"amount":1200000,"cooked":90,"scorched":0},`
+  + `{"ingredient":"barley","day":0,"amount":700000,"cooked":120,"scorched":0},`
+  + `{"ingredient":"carrots","day":0,"amount":1100000,"cooked":80,"scorched":0},`
+  + `{"ingredient":"mutton","day":0,"amount":900000,"cooked":80,"scorched":0}]}},`
+  + `"book":{"entries":[["hob",1],["pip",3],["fen",0],["quill",2]]}}`
+
+test "a save from before there were feasts opens, and takes a booking" with scenarios {
+  with_game(() => {
+    write_file("inn", older_save)
+    _ = carry_on("invite hob friday\n")
+    expect saved_inn()
+      == inn_with(
+        day: 10,
+        purse: 64,
+        renown: 40,
+        served: [(:hob, 1), (:pip, 3), (:fen, 0), (:quill, 2)],
+        feasts: [Feast { host: :hob, day: 12, paid: 40 }],
+      )
+  })
+}
+
 test "every kind of move is saved, even if it's the last" with scenarios {
   with_game(() => {
     line =
       each("buy salt", "water 1", "heat boil", "invite marl monday", "cancel hob", "open", "shut")
     var inn = busy_inn()
-    write_file("inn", json.encode(inn))
+    write_save(inn)
     expect_saved(edit inn, command.parse(line) else panic("the line isn't blank"))
     expect read_file("inn") != json.encode(busy_inn())
   })
@@ -87,7 +110,7 @@ test "after any command at all, the file holds the inn as it stands" (orders: Li
     with scenarios {
   with_game(() => {
     var inn = busy_inn()
-    write_file("inn", json.encode(inn))
+    write_save(inn)
     for order in orders { expect_saved(edit inn, order) }
   })
 }

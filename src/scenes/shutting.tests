@@ -1,6 +1,7 @@
 // Days that pass with the doors shut.
 import server/scenarios { read_file, write_file }
-import ../main { carry_on, saved_text, until_morning, with_game, write_older_save }
+import ../inn { inn_with }
+import ../main { carry_on, saved_text, until_morning, with_game, write_save }
 
 test "bones get on with it behind shut doors, and are tender for the next day's guests"
     with scenarios {
@@ -258,7 +259,7 @@ test "a shut day stops at the dregs, and can take the last penny" with scenarios
 test "a feast's day can't be shut, and wood that can't be paid for is mentioned first"
     with scenarios {
   with_game(() => {
-    write_older_save(`"day":6,"purse":41,"renown":20,"heat":"simmer"`, liters: 19, `[["brask",0]]`)
+    write_save(inn_with(day: 6, purse: 41, served: [(:brask, 0)]))
     _ = carry_on("invite brask monday\nshut\nshut\n")
     saved = saved_text()
     expect carry_on("shut\n")
