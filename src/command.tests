@@ -1,3 +1,5 @@
+import ./helpers { one_line }
+
 test "a purchase can be worded several ways" {
   line = each("buy 2 turnips", "buy turnips 2", "  BUY 2  Turnip ", "add 2 tur")
   expect parse(line) == :buy(:turnips, 2)
@@ -101,7 +103,7 @@ test "no other line of up to four words is taken for a move" {
   start = "{each(vocabulary)} {each(vocabulary)}"
   for third in vocabulary {
     for fourth in vocabulary {
-      line = "{start} {third} {fourth}".words().list().join(" ")
+      line = one_line("{start} {third} {fourth}")
       expect (line, understood(line)) == (line, known.get(line))
     }
   }

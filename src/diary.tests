@@ -1,8 +1,8 @@
 // Whole games with many feasts, compared with a ledger that's kept from the ticket's words.
 import random
 import ./careless
-import ./command
 import ./game
+import ./helpers { one_line, play_line }
 import ./inn { Evening, Inn, inn_with }
 
 const weekdays: List<Text> = [
@@ -50,8 +50,8 @@ fn Ledger.cancel(edit self, inn: Inn, host: Guest) -> (Text, Int) {
 
 fn expect_reply(edit inn: Inn, line: Str, due: (Text, Int)) {
   before = copy inn
-  reply = game.respond(edit inn, command.parse(line) else panic("the line isn't blank"))
-  expect (reply.words().list().join(" "), inn.purse - before.purse) == due
+  reply = play_line(edit inn, line)
+  expect (one_line(reply), inn.purse - before.purse) == due
   expect due.1 != 0 or inn == before
 }
 

@@ -1,4 +1,5 @@
 import random
+import ./helpers { one_line }
 import ./pot { Heat, Pot, gram, kilogram, liter }
 import ./service { Service }
 import ./taste
@@ -14,7 +15,7 @@ test "the survivors are listed by ingredient and stage, with the oldest day" {
     ],
   }
 
-  expect survivors(stew).lines().map(line => line.words().list().join(" ")) == [
+  expect survivors(stew).lines().map(line => one_line(line)) == [
     "raw tender dissolved oldest from",
     "turnips - 1.5 kg 700 g day 1",
     "Gran's stock - - a trace Gran's day",
@@ -72,7 +73,7 @@ test "each row is dated by the oldest day with a gram left, or else with any" (
 test "the day closes with each guest's comment, the takings and the survivors" (seed: u64) {
   var inn = Inn.new(seed)
   evening = inn.open()
-  text = page(evening, inn).words().list().join(" ")
+  text = one_line(page(evening, inn))
   for turn, visit in evening.service.visits {
     expect text.contains(comments.comment(visit.guest, visit.bowls[0], 1, turn))
   }
@@ -145,7 +146,7 @@ test "whatever reason is given for a burn is true of the stew" {
 
     is_dry = inn.pot.stew.water == 0
     is_too_thick = taste.body(inn.pot.stew) >= if inn.heat == :boil { 40 } else { 60 }
-    text = page(inn.open(), inn).words().list().join(" ")
+    text = one_line(page(inn.open(), inn))
     after = text.cut_text("At 6 am you smell burning.").1 else continue
     reason = after.cut('.').0
     expect is_too_thick or not reason.contains("thick")

@@ -2,6 +2,7 @@
 import json
 import ./guests { Guest, tastes }
 import ./hearth
+import ./helpers { one_line, play_line, typed_as }
 import ./pot { Heat, Stew, liter }
 import ./road
 import ./service
@@ -9,10 +10,6 @@ import ./taste { Flavor }
 import ./verdict
 
 type Keeper = only_water | only_turnips | routine | careful
-
-fn order(edit inn: Inn, line: Str) {
-  _ = respond(edit inn, command.parse(line) else panic("the line isn't blank"))
-}
 
 fn top_up(edit inn: Inn) {
   short = (30 * liter - inn.pot.stew.weight()) / liter
@@ -55,14 +52,14 @@ fn play(keeper: Keeper, seed: u64, days: Size) -> Inn {
   for day in 0..days {
     match keeper {
       :only_water => {}
-      :only_turnips => order(edit inn, "buy 3 turnips")
-      :routine => for name in shopping_lists[day % 3] { order(edit inn, "buy {name}") }
+      :only_turnips => _ = play_line(edit inn, "buy 3 turnips")
+      :routine => for name in shopping_lists[day % 3] { _ = play_line(edit inn, "buy {name}") }
       :careful => shop_with_care(edit inn)
     }
 
     top_up(edit inn)
-    order(edit inn, if inn.purse >= 5 { "heat simmer" } else { "heat embers" })
-    order(edit inn, "open")
+    _ = play_line(edit inn, if inn.purse >= 5 { "heat simmer" } else { "heat embers" })
+    _ = play_line(edit inn, "open")
   }
 
   inn
@@ -132,7 +129,7 @@ fn cook_for(edit inn: Inn, guest: Guest) {
     inn.buy(wanted, 1) catch _ { break }
   }
 
-  order(edit inn, if inn.purse >= 5 { "heat simmer" } else { "heat embers" })
+  _ = play_line(edit inn, if inn.purse >= 5 { "heat simmer" } else { "heat embers" })
 }
 
 test "every guest can be won by a keeper who cooks for them" {
@@ -141,12 +138,13 @@ test "every guest can be won by a keeper who cooks for them" {
   while not inn.book.has_keepsake(guest) {
     expect inn.day < 60
     cook_for(edit inn, guest)
-    order(edit inn, "open")
+    _ = play_line(edit inn, "open")
   }
 }
 
 type Few = Int where 1 <= it <= 12
 
+// Unlike a drawn Command, a drawn Move has an amount that may well fit the pot and the purse.
 type Move =
   | buy(Ingredient, Few)
   | water(Few)
@@ -158,17 +156,17 @@ type Move =
   | open
   | shut
 
-fn Move.lines(self) -> List<Text> {
+fn Move.commands(self) -> List<Command> {
   match self {
-    :buy(ingredient, lots) => ["buy {lots} {ingredient.name}"]
-    :water(liters) => ["water {liters}"]
-    :heat(heat) => ["heat {heat.name}"]
-    :invite(host, weekday) => ["invite {host.name} {weekday.name}"]
-    :cancel(host) => ["cancel {host.name}"]
-    :taste(guest) => ["taste {guest.name}"]
-    :look => ["taste", "feasts", "pot", "market", "guests", "almanac", "help"]
-    :open => ["open"]
-    :shut => ["shut"]
+    :buy(ingredient, lots) => [:buy(ingredient, lots)]
+    :water(liters) => [:water(liters)]
+    :heat(heat) => [:heat(heat)]
+    :invite(host, weekday) => [:invite(host, weekday)]
+    :cancel(host) => [:cancel(host)]
+    :taste(guest) => [:taste_for(guest)]
+    :look => [:taste, :feasts, :pot, :market, :guests, :almanac, :help]
+    :open => [:open]
+    :shut => [:shut]
   }
 }
 
@@ -177,8 +175,8 @@ test "any game reads as whole lines that fit the page, and survives being saved"
   moves: List<Move>,
 ) {
   var inn = Inn.new(seed)
-  for line in moves.flat_map(move => move.lines()) + ["heat embers", "open"] {
-    reply = respond(edit inn, command.parse(line) else panic("the line isn't blank"))
+  for order in moves.flat_map(move => move.commands()) + [:heat(:embers), :open] {
+    reply = play_line(edit inn, typed_as(order))
     expect reply.ends_with("\n")
     expect reply.lines().filter(each => each.char_count() > words.page_width).is_empty()
   }
@@ -191,7 +189,7 @@ test "a pot that's never refilled turns guests away, but never empties" {
   heat = each(Heat.all)
   var closing = ""
   for _ in 0..8 {
-    order(edit inn, if inn.purse >= 12 { "heat {heat.name}" } else { "heat embers" })
+    _ = play_line(edit inn, if inn.purse >= 12 { "heat {heat.name}" } else { "heat embers" })
     closing = respond(edit inn, :open)
   }
 
@@ -228,7 +226,7 @@ fn pence(word: Str) -> Int { word.cut('d').0.to_int() else panic("it's a price")
 
 // The word that follows each `marker` in the text, whatever the line breaks.
 fn words_after(text: Str, marker: Str) -> List<Text> {
-  pieces = text.words().list().join(" ").split_text(marker).map(piece => "{piece.cut(' ').0}")
+  pieces = one_line(text).split_text(marker).map(piece => "{piece.cut(' ').0}")
   copy pieces[1..]
 }
 

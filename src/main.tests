@@ -5,6 +5,7 @@ import random
 import server/scenarios {
   CommandResult, becomes_true, read_file, run_command, start_command, write_file,
 }
+import ./helpers { play_line }
 
 pub fn with_game(scene: fn()) { scenarios.run(main, autostart: false, scene) }
 
@@ -102,7 +103,7 @@ test "each line is carried out once, and what's saved is the inn that was played
     while inn.day <= 30 {
       line = some_lines[rng.below(some_lines.size)]
       typed += "{line}\n"
-      printed += game.respond(edit inn, command.parse(line) else panic("the line isn't blank"))
+      printed += play_line(edit inn, line)
     }
 
     run = run_command("inn --seed {seed}", input: typed)

@@ -3,6 +3,7 @@ import ./command { Command }
 import ./diary { Feast }
 import ./game
 import ./guests { tastes }
+import ./helpers { one_line }
 import ./inn { inn_with }
 import ./pantry { Ingredient, Stage }
 import ./plain_verdict { average, level, percent, too_much }
@@ -62,7 +63,7 @@ test "the middle columns are the bowls that the first and last guests get" (seed
 fn column(rows: [Str], at: Int) -> List<Text> {
   rows.map(line => {
     padded = line.pad_end(words.page_width)
-    "{padded[..12]} {padded[12 + 14 * at..26 + 14 * at]}".words().list().join(" ")
+    one_line("{padded[..12]} {padded[12 + 14 * at..26 + 14 * at]}")
   })
 }
 

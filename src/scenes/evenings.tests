@@ -1,7 +1,19 @@
 // What the guests say, and the list of what's left in the pot.
-import server/scenarios { read_file, run_command, write_file }
-import ../game
-import ../main { with_game }
+import server/scenarios { read_file, write_file }
+import ../main { carry_on, replies, with_game }
+
+test "a guest who praises the turnips says which ones are raw" with scenarios {
+  with_game(() => {
+    played = replies("buy 2 turnips\nopen\nbuy 2 turnips\nembers\nopen\n", args: "--seed 8")
+    expect played.contains("""
+      11 am: Brother Anselm, with two novices
+          "Ah, turnips, and done just right! But you can't serve this morning's
+          turnips raw like this! We are taught to be grateful."
+          UNIMPRESSED: pays 6d for 3 bowls.
+
+      """)
+  })
+}
 
 const old_inn = `{"seed":7,"day":60,"purse":100,"renown":40,"heat":"simmer",`
   + `"pot":{"stew":{"water":20000000,"batches":[`
@@ -18,25 +30,10 @@ const old_inn = `{"seed":7,"day":60,"purse":100,"renown":40,"heat":"simmer",`
   + `{"ingredient":"turnips","day":59,"amount":1500000,"cooked":40,"scorched":0}]}},`
   + `"book":{"entries":[]}}`
 
-test "a guest who praises the turnips says which ones are raw" with scenarios {
-  with_game(() => {
-    run = run_command("--seed 8", input: "buy 2 turnips\nopen\nbuy 2 turnips\nembers\nopen\n")
-    expect run.stdout.contains("""
-      11 am: Brother Anselm, with two novices
-          "Ah, turnips, and done just right! But you can't serve this morning's
-          turnips raw like this! We are taught to be grateful."
-          UNIMPRESSED: pays 6d for 3 bowls.
-
-      """)
-  })
-}
-
 test "an old inn's list doesn't date an ingredient by a speck" with scenarios {
   with_game(() => {
     write_file("inn", old_inn)
-    run = run_command("inn", input: "pot\n")
-    expect run.exit_code == 0
-    expect run.stdout.cut_text(game.hint).1 == """
+    expect carry_on("pot\n") == """
                              raw     tender  dissolved   oldest from
         turnips                -     1.5 kg        2 g   day 33
         salt                   -          -       61 g   day 31

@@ -9,25 +9,11 @@ import ../diary { Feast }
 import ../game
 import ../guest_book { Delights }
 import ../guests { Guest }
+import ../helpers { parsed, typed_as }
 import ../inn { Inn, inn_with }
 import ../main { carry_on, replies, saved_inn, saved_text, with_game, write_save }
 import ../save
 import ../week { Weekday }
-
-// A new kind of command has to be given its words here, and is then drawn like the rest.
-fn typed_as(order: Command) -> Text {
-  match order {
-    :buy(ingredient, lots) => "buy {lots} {ingredient.name}"
-    :water(liters) => "water {liters}"
-    :heat(heat) => "heat {heat.name}"
-    :invite(host, weekday) => "invite {host.name} {weekday.name}"
-    :cancel(host) => "cancel {host.name}"
-    :taste_for(guest) => "taste {guest.name}"
-    :open | :shut | :taste | :almanac | :guests | :feasts | :market | :pot | :help | :quit => {
-      "{order}"
-    }
-  }
-}
 
 // Every guest is known and there's money to spare, and four feasts can still be canceled.
 fn busy_inn() -> Inn {
@@ -101,7 +87,7 @@ test "every kind of move is saved, even if it's the last" with scenarios {
       each("buy salt", "water 1", "heat boil", "invite marl monday", "cancel hob", "open", "shut")
     var inn = busy_inn()
     write_save(inn)
-    expect_saved(edit inn, command.parse(line) else panic("the line isn't blank"))
+    expect_saved(edit inn, parsed(line))
     expect read_file("inn") != json.encode(busy_inn())
   })
 }
