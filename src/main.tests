@@ -113,6 +113,10 @@ test "each line is carried out once, and what's saved is the inn that was played
   })
 }
 
-test "a bad option exits with 2" with scenarios {
-  with_game(() => { expect run_command("--seed soup").exit_code == 2 })
+test "a bad option is named, and exits with 2 before any game begins" with scenarios {
+  with_game(() => {
+    run = run_command("--seed soup", input: "open\n")
+    expect (run.exit_code, run.stdout) == (2, "")
+    expect run.stderr.contains("--seed")
+  })
 }

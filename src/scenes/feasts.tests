@@ -1,9 +1,10 @@
 // Booking, canceling and holding feasts.
 import server/scenarios { run_command }
+import ../diary { Feast }
 import ../guest_book { Delights }
 import ../guests { Guest }
 import ../inn { inn_with }
-import ../main { carry_on, with_game, write_save }
+import ../main { carry_on, until_morning, with_game, write_save }
 import ../pot { Pot, Stew, liter }
 
 // What Gran left in the pot, in this much water.
@@ -203,6 +204,33 @@ test "a feast that's cooked for wins the keepsake, and the next costs more" with
 
       """)
     expect played.ends_with("No feast is booked.\nA feast costs 40d.\n")
+  })
+}
+
+test "a feast isn't lost if the doors can't open for want of wood" with scenarios {
+  with_game(() => {
+    feast = Feast { host: :hob, day: 8, paid: 30 }
+    write_save(inn_with(day: 8, purse: 11, heat: :boil, served: [(:hob, 0)], feasts: [feast]))
+    expect carry_on("open\nfeasts\n") == """
+      You can't pay 12d for today's wood. Lower the heat: embers are free.
+      Feasts booked:
+        today      Hob the carter          savory, thick, potatoes; not sour
+      A feast costs 30d.
+
+      """
+
+    evening = until_morning("simmer\nopen\n")
+    expect evening.contains("""
+      noon: Hob the carter, at the head of a feast
+          "A nice hint of your gran's mutton, though I could stand it more savory. I
+          wanted a meal, not a drink. Well. It was warm."
+          UNIMPRESSED: pays 18d for 9 bowls.
+
+      """)
+    expect evening.contains(
+      "\nTakings: 53d for 22 bowls, less 5d for wood. Purse: 59d. Renown: 27 (was 20).\n"
+    )
+    expect carry_on("feasts\n") == "No feast is booked.\nA feast costs 30d.\n"
   })
 }
 

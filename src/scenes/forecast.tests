@@ -2,7 +2,7 @@
 import server/scenarios
 import ../diary { Feast }
 import ../inn { inn_with }
-import ../main { carry_on, replies, saved_inn, with_game, write_save }
+import ../main { carry_on, replies, saved_inn, until_morning, with_game, write_save }
 
 // The pot is so low that an open day ladles it down to the dregs, where it stops thickening.
 const run_low = "open\nopen\nopen\nwater 1\n"
@@ -135,6 +135,27 @@ test "the forecast warns of a burn that only shutting would bring" with scenario
 
       """
     expect carry_on("shut\n").contains("\nAt 5 pm you smell burning.")
+  })
+}
+
+test "it warns of a shut day that would burn only in its last hour" with scenarios {
+  with_game(() => {
+    _ = carry_on("open\nopen\nopen\nbuy 1 potatoes\nwater 2\n")
+    expect carry_on("taste\n").ends_with("""
+        (* noticeable, ** strong, *** overpowering)
+      There won't be enough to go round.
+      If you shut, it will catch and burn by 9 pm.
+
+      """)
+    expect until_morning("shut\n").starts_with("""
+
+      == Thursday, with the doors shut =============================================
+      At 9 pm you smell burning. The stew has too little water for this fire, and
+      has caught on the bottom.
+
+      The road goes by. You spend 5d on wood, and have 118d.
+
+      """)
   })
 }
 

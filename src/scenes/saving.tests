@@ -169,10 +169,12 @@ test "a file that isn't a playable inn is refused, and left alone" with scenario
 
 test "a saved game that has lost its purse is refused, and not given a new one" with scenarios {
   with_game(() => {
-    _ = run_command("inn --seed 7", input: "buy 3 turnips\n")
-    bad = saved_text().replace(`"purse":37,`, "")
+    // The second purse is the very one that a new game has.
+    (moves, purse) = each(("buy 3 turnips\n", `"purse":37,`), ("", `"purse":40,`))
+    _ = carry_on(moves)
+    bad = saved_text().replace(purse, "")
     write_file("inn", bad)
-    expect run_command("inn")
+    expect run_command("inn", input: each("", "open\n"))
       == CommandResult { exit_code: 1, stderr: "pot: {save.Problem.damaged.message}\n" }
     expect read_file("inn") == bad
   })

@@ -30,6 +30,20 @@ test "mistakes are explained, and the game goes on" with scenarios {
   })
 }
 
+test "blank lines are passed over, nothing can be picked out, and `exit` ends the game"
+    with scenarios {
+  with_game(() => {
+    expect replies("\n   \nWater 1\r\nundo\npick out the turnips\nbuy stock\nexit\nopen\n") == """
+      The pot holds 28.0 L of brothy stew, with room for 11.9 L more.
+      Gran's one rule: what goes in the pot comes out by the ladle, or not at all.
+      Gran's one rule: what goes in the pot comes out by the ladle, or not at all.
+      There's no more of that to be had, at any price.
+      You bank the fire. The pot goes on murmuring to itself.
+
+      """
+  })
+}
+
 test "a ware can be ordered in the plural" with scenarios {
   with_game(() => {
     expect replies("buy 2 cabbages\nbuy EELS\nbuy cabbagey\nbuy 2 kg barley\n") == """
@@ -69,6 +83,35 @@ test "a heat's name alone sets the fire" with scenarios {
       At this heat, it'll be raw all day.
       The fire is at a simmer (5d a day).
       That's nothing an innkeeper does. `help` lists what you can do.
+
+      """
+  })
+}
+
+test "the help lists every command" with scenarios {
+  with_game(() => {
+    expect replies(each("help\n", "?\n")) == """
+      buy 2 turnips   buy two lots, which go straight into the pot for good
+      water 5         add five liters from the well, for nothing
+      heat simmer     set the fire: embers (slow), simmer, or boil (fast, but it
+                      steams away much water, and burns a thick stew)
+      open            open the doors, and see the day through
+      shut            keep the doors shut, and let the pot cook until tomorrow.
+                      Wood costs the same. You can't shut on the day of a feast
+      taste           how the stew is now, and how it will be at this heat
+      taste hob       the same, with the bowl that one of today's guests will get
+      pot             list what's in the pot
+      almanac         Gran's notes on what each ingredient does, and when
+      guests          the guest book: who likes what, and their keepsakes
+      invite hob friday
+                      pay for a feast, two to seven days ahead, for a guest you've
+                      served. It's three parties' worth of bowls and renown, and
+                      one delight wins the keepsake, unless it's already won
+      cancel hob      call a feast off, unless it's today or tomorrow, and get
+                      half of what you paid back
+      feasts          the feasts that are booked, and what another would cost
+      market          see today's prices again
+      quit            bank the fire and stop playing
 
       """
   })
