@@ -1,6 +1,7 @@
 // The state of a game, and all that the player can do to it.
 import format { Flat }
 import json { Json }
+import ./day { Doors, Plan }
 import ./diary { Diary, Feast }
 import ./guest_book { GuestBook }
 import ./guests { Guest }
@@ -191,6 +192,21 @@ pub fn Inn.expected(self) -> List<Guest> {
   road.with_host(road.travelers(@seed, @day, @renown), @host_on(@day))
 }
 
+// Today, as it would go with the doors open or shut.
+pub fn Inn.plan(self, doors: Doors) -> Plan {
+  match doors {
+    :open => Plan { doors, heat: @heat, expected: @expected(), host: @host_on(@day) }
+    :shut => Plan { doors, heat: @heat }
+  }
+}
+
+// The hour at which the stew would first burn today, if nobody were served. Embers burn nothing, so
+// the night needn't be tried.
+pub fn Inn.catches_if_shut(self) -> Size? {
+  var trial_pot = copy @pot
+  @plan(:shut).until_closing(edit trial_pot).caught_at
+}
+
 // What there is to tell at the close of a day. `left` is the pot at closing time, with an entry for
 // every batch that was there at dawn.
 pub data Evening {
@@ -202,7 +218,25 @@ pub data Evening {
   keepsakes_from: List<Guest>,
 }
 
-// Plays the day and the night, as far as the next morning.
+// Plays the day and the night, as far as the next morning. A shut day has no visits and no feast,
+// so it takes nothing, and leaves renown, the guest book and the bookings as they were.
+fn pass_day(edit inn: Inn, doors: Doors) -> Evening {
+  firewood = hearth.firewood(inn.heat)
+  if firewood > inn.purse { fail Refusal.too_dear(firewood) }
+  if doors == :shut and inn.host_on(inn.day) is some(host) { fail Refusal.feast_today(host) }
+
+  (served, left) = inn.plan(doors).until_morning(edit inn.pot)
+  day = inn.day
+  renown_before = inn.renown
+  keepsakes_from = inn.book.sign_all(served.visits, served.host)
+  inn.purse = inn.purse - firewood + served.takings()
+  inn.renown = road.renown_after(inn.renown, served)
+  inn.diary.value.strike_out(day)
+  inn.day += 1
+  Evening { day, service: served, firewood, renown_before, left, keepsakes_from }
+}
+
+// Passes the day with the doors open.
 pub fn Inn.open(edit self) -> Evening {
   spec was = old self
 
@@ -258,31 +292,10 @@ pub fn Inn.open(edit self) -> Evening {
     ) and guest_book.are_newly_won(was.book, result.service.visits, result.keepsakes_from)
   }
 
-  firewood = hearth.firewood(@heat)
-  if firewood > @purse { fail Refusal.too_dear(firewood) }
-
-  served = service.run(edit @pot, @heat, @expected(), @host_on(@day))
-  left = copy @pot.stew
-  day = @day
-  renown_before = @renown
-  keepsakes_from = @book.sign_all(served.visits, served.host)
-  @purse = @purse - firewood + served.takings()
-  @renown = road.renown_after(@renown, served)
-
-  @pot.forget_finished()
-  hearth.pass_the_night(edit @pot)
-  @diary.value.strike_out(@day)
-  @day += 1
-  Evening { day, service: served, firewood, renown_before, left, keepsakes_from }
+  pass_day(edit self, :open)
 }
 
-// The hour at which the stew would first burn today, if nobody were served.
-pub fn Inn.catches_if_shut(self) -> Size? {
-  var trial_pot = copy @pot
-  service.run(edit trial_pot, @heat, expected: [], host: none).caught_at
-}
-
-// Passes the day and the night with the doors shut, as far as the next morning.
+// Passes the day with the doors shut.
 pub fn Inn.shut(edit self) -> Evening {
   spec was = old self
 
@@ -317,16 +330,5 @@ pub fn Inn.shut(edit self) -> Evening {
   claim @pot.stew.batches.size == was.pot.stew.batches.size
   claim every at, batch in was.pot.stew.batches { @pot.stew.batches[at].amount == batch.amount }
 
-  firewood = hearth.firewood(@heat)
-  if firewood > @purse { fail Refusal.too_dear(firewood) }
-  if @host_on(@day) is some(host) { fail Refusal.feast_today(host) }
-
-  quiet = service.run(edit @pot, @heat, expected: [], host: none)
-  left = copy @pot.stew
-  day = @day
-  @purse -= firewood
-
-  hearth.pass_the_night(edit @pot)
-  @day += 1
-  Evening { day, service: quiet, firewood, renown_before: @renown, left, keepsakes_from: [] }
+  pass_day(edit self, :shut)
 }

@@ -197,6 +197,7 @@ pub fn run(edit pot: Pot, heat: Heat, expected: [Guest], host: Guest?) -> Servic
   // Everyone who comes is fed, for as long as the pot can spare a bowl.
   claim saw_everyone(result, expected)
   claim fed_all_it_could(result, pot.stew) and result.host == host
+  claim if expected.is_empty() { result.visits.is_empty() and result.turned_away.is_empty() }
 
   var service = Service { host }
   for hour in hearth.dawn..hearth.closing_time {

@@ -1,6 +1,5 @@
 // The innkeeper's own palate: how the stew is now, and where it's heading.
 import ./guests { Guest, tastes }
-import ./hearth
 import ./inn { Inn }
 import ./pantry { Ingredient }
 import ./pot { Stew }
@@ -92,8 +91,7 @@ fn shut_warning(inn: Inn, trial: Service) -> Text {
 // `chosen` guest, or else those of the first guest and the last.
 pub fn page(inn: Inn, chosen: Guest? = none) -> Text {
   var trial_pot = copy inn.pot
-  trial = service.run(edit trial_pot, inn.heat, inn.expected(), inn.host_on(inn.day))
-  hearth.pass_the_night(edit trial_pot)
+  (trial, _) = inn.plan(:open).until_morning(edit trial_pot)
 
   var samples: List<Sample> = [Sample { title: "now", stew: inn.pot.stew }]
   for at, visit in trial.visits {
