@@ -96,8 +96,7 @@ fn closing_list(evening: Evening) -> Text {
   "\nStill in the pot at closing time:\n" + survivors(evening.left)
 }
 
-// `inn` is as it stands the next morning.
-pub fn page(evening: Evening, inn: Inn) -> Text {
+fn open_page(evening: Evening, inn: Inn) -> Text {
   var text = words.heading("{words.weekday(evening.day)}'s guests") + burn_note(evening)
   for turn, visit in evening.service.visits {
     text += visit_note(visit, evening.service.host, evening.day, turn) + "\n"
@@ -117,10 +116,17 @@ pub fn page(evening: Evening, inn: Inn) -> Text {
   text + takings(evening, inn) + closing_list(evening)
 }
 
-// The same for a day with the doors shut.
-pub fn shut_page(evening: Evening, inn: Inn) -> Text {
+fn shut_page(evening: Evening, inn: Inn) -> Text {
   words.heading("{words.weekday(evening.day)}, with the doors shut")
     + burn_note(evening)
     + paragraph("The road goes by. You spend {evening.firewood}d on wood, and have {inn.purse}d.")
     + closing_list(evening)
+}
+
+// `inn` is as it stands the next morning.
+pub fn page(evening: Evening, inn: Inn) -> Text {
+  match evening.doors {
+    :open => open_page(evening, inn)
+    :shut => shut_page(evening, inn)
+  }
 }

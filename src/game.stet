@@ -1,6 +1,7 @@
 // Carries out one command, and words the reply.
 import ./almanac
 import ./command { Command }
+import ./day { Doors }
 import ./evening
 import ./guests { Guest }
 import ./inn { Count, Inn, Refusal }
@@ -56,6 +57,7 @@ fn refusal_line(inn: Inn, refusal: Refusal) -> Text {
     :not_for_sale => "There's no more of that to be had, at any price."
     :no_room => "It won't fit. There's room for {words.volume(inn.pot.room())} more."
     :too_dear(price) => "That comes to {price}d, and you have {inn.purse}d."
+    :wood_too_dear(price) => morning.wood_line(price)
     :never_served(guest) => "You've never served {guest.label}."
     :already_booked(guest) => "{guest.label} already has a feast booked."
     :too_soon => "Nobody can get up a feast by tomorrow."
@@ -108,21 +110,12 @@ fn taste_for(inn: Inn, guest: Guest) -> Text {
   tasting.page(inn, guest) + morning.wood_warning(inn)
 }
 
-fn open(edit inn: Inn) -> Text {
-  closed = inn.open() catch _ { return morning.wood_warning(inn) }
-  evening.page(closed, inn) + morning.page(inn)
-}
-
-fn shut(edit inn: Inn) -> Text {
-  closed = inn.shut() catch refusal {
-    return if refusal is :too_dear(_) {
-      morning.wood_warning(inn)
-    } else {
-      refusal_line(inn, refusal)
-    }
+fn pass_day(edit inn: Inn, doors: Doors) -> Text {
+  closed = (if doors == :open { inn.open() } else { inn.shut() }) catch refusal {
+    return refusal_line(inn, refusal)
   }
 
-  evening.shut_page(closed, inn) + morning.page(inn)
+  evening.page(closed, inn) + morning.page(inn)
 }
 
 // What a command is meant to do to the inn. It's only for claims to compare `respond` with.
@@ -168,8 +161,8 @@ pub fn respond(edit inn: Inn, command: Command) -> Text {
     }
     :invite(host, weekday) => invite(edit inn, host, weekday)
     :cancel(host) => cancel(edit inn, host)
-    :open => open(edit inn)
-    :shut => shut(edit inn)
+    :open => pass_day(edit inn, :open)
+    :shut => pass_day(edit inn, :shut)
     :taste => tasting.page(inn) + morning.wood_warning(inn)
     :taste_for(guest) => taste_for(inn, guest)
     :almanac => almanac.page()

@@ -56,6 +56,7 @@ pub type Refusal =
   | not_for_sale
   | no_room
   | too_dear(price: Size)
+  | wood_too_dear(price: Size)
   | never_served(Guest)
   | already_booked(Guest)
   | too_soon
@@ -211,6 +212,7 @@ pub fn Inn.catches_if_shut(self) -> Size? {
 // every batch that was there at dawn.
 pub data Evening {
   day: Size,
+  doors: Doors,
   service: Service,
   firewood: Size,
   renown_before: Renown,
@@ -222,7 +224,7 @@ pub data Evening {
 // so it takes nothing, and leaves renown, the guest book and the bookings as they were.
 fn pass_day(edit inn: Inn, doors: Doors) -> Evening {
   firewood = hearth.firewood(inn.heat)
-  if firewood > inn.purse { fail Refusal.too_dear(firewood) }
+  if firewood > inn.purse { fail Refusal.wood_too_dear(firewood) }
   if doors == :shut and inn.host_on(inn.day) is some(host) { fail Refusal.feast_today(host) }
 
   (served, left) = inn.plan(doors).until_morning(edit inn.pot)
@@ -233,7 +235,7 @@ fn pass_day(edit inn: Inn, doors: Doors) -> Evening {
   inn.renown = road.renown_after(inn.renown, served)
   inn.diary.value.strike_out(day)
   inn.day += 1
-  Evening { day, service: served, firewood, renown_before, left, keepsakes_from }
+  Evening { day, doors, service: served, firewood, renown_before, left, keepsakes_from }
 }
 
 // Passes the day with the doors open.

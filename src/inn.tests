@@ -64,7 +64,7 @@ test "a penniless inn with a ruined stew can still open, and earns" (seed: u64) 
   var inn = Inn.new(seed)
   inn.buy(:salt, 10)
   inn = Inn { ..inn, purse: 0, renown: 0 }
-  expect inn.open() fails :too_dear(5)
+  expect inn.open() fails :wood_too_dear(5)
   inn.set_heat(:embers)
   _ = inn.open()
   expect inn.purse >= 6
@@ -234,7 +234,7 @@ test "shut days cost the wood and the steam, and leave renown and the guest book
 
 test "the doors can't be kept shut without the price of the wood" {
   var inn = well_known(7, purse: 4)
-  expect inn.shut() fails :too_dear(5)
+  expect inn.shut() fails :wood_too_dear(5)
   expect inn == well_known(7, purse: 4)
 }
 

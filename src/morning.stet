@@ -25,11 +25,15 @@ pub fn fire_line(heat: Heat) -> Text {
   "The fire is {fire(heat)} ({if price == 0 { "free" } else { "{price}d a day" }})."
 }
 
+pub fn wood_line(price: Size) -> Text {
+  "You can't pay {price}d for today's wood. Lower the heat: embers are free."
+}
+
 // Empty unless the purse is too light for the fire as it's set.
 pub fn wood_warning(inn: Inn) -> Text {
   price = hearth.firewood(inn.heat)
   if price <= inn.purse { return "" }
-  paragraph("You can't pay {price}d for today's wood. Lower the heat: embers are free.")
+  paragraph(wood_line(price))
 }
 
 fn stall(offer: Offer) -> Text {
