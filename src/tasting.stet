@@ -61,7 +61,8 @@ fn known_favorite(inn: Inn, chosen: Guest?) -> Ingredient? {
   if inn.book.entries.has(guest) { tastes(guest).favorite } else { none }
 }
 
-fn warnings(trial: Service) -> List<Text> {
+// `trial` is today as it would go with the doors open.
+fn warnings(inn: Inn, trial: Service) -> List<Text> {
   var found = List<Text>()
   if trial.caught_at is some(hour) {
     found.push("It will catch and burn by {words.clock(hour)}. Thin it, or lower the heat.")
@@ -76,15 +77,14 @@ fn warnings(trial: Service) -> List<Text> {
     found.push("There won't be enough to go round.")
   }
 
-  found
-}
+  // One warning of burning is enough, and a feast's day can't be shut.
+  if trial.caught_at is none
+      and inn.host_on(inn.day) is none
+      and inn.catches_if_shut() is some(hour) {
+    found.push("If you shut, it will catch and burn by {words.clock(hour)}.")
+  }
 
-// Empty unless the stew would burn with the doors shut, but didn't in the `trial` of an open day.
-// A feast's day can't be shut.
-fn shut_warning(inn: Inn, trial: Service) -> Text {
-  if trial.caught_at is not none or inn.host_on(inn.day) is not none { return "" }
-  hour = inn.catches_if_shut() else return ""
-  paragraph("If you shut, it will catch and burn by {words.clock(hour)}.")
+  found
 }
 
 // Tries the day on a copy of the pot, so the forecast is exact. It shows the first bowl of the
@@ -108,6 +108,5 @@ pub fn page(inn: Inn, chosen: Guest? = none) -> Text {
   "You taste it, and think ahead to {whom}.\n"
     + chart(samples, favorite)
     + key(favorite)
-    + warnings(trial).map(warning => paragraph(warning)).join("")
-    + shut_warning(inn, trial)
+    + warnings(inn, trial).map(warning => paragraph(warning)).join("")
 }

@@ -38,7 +38,7 @@ test "the forecast warns if a party will go short, though nobody is turned away"
   while stewing.bowls_left() > 4 { _ = stewing.ladle() }
   trial = service.run(edit stewing, :embers, [:brask], host: none)
   expect trial.turned_away.is_empty()
-  expect warnings(trial) == ["There won't be enough to go round."]
+  expect warnings(Inn.new(7), trial) == ["There won't be enough to go round."]
 }
 
 test "the forecast warns if a host will get their usual bowls, but not a feast's" {
@@ -46,7 +46,7 @@ test "the forecast warns if a host will get their usual bowls, but not a feast's
   while stewing.bowls_left() > 12 { _ = stewing.ladle() }
   trial = service.run(edit stewing, :embers, [:brask], host: :brask)
   expect trial.visits[0].bowls.size == 11
-  expect warnings(trial) == ["There won't be enough to go round."]
+  expect warnings(Inn.new(7), trial) == ["There won't be enough to go round."]
 }
 
 test "the middle columns are the bowls that the first and last guests get" (seed: u64) {
