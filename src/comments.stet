@@ -30,8 +30,9 @@ table quality(flavor: Flavor) -> Str {
   :bitter => "bitterness"
 }
 
-// The ways to say a remark. Those that name a source are only made of a flavor that's there.
-fn phrasings(remark: Remark, bowl: Stew, today: Size) -> List<Text> {
+// The ways to say a remark, which is one of all that's `spoken`. Those that name a source are only
+// made of a flavor that's there.
+fn phrasings(remark: Remark, spoken: [Remark], bowl: Stew, today: Size) -> List<Text> {
   match remark {
     :loved(flavor) => [
       "Oh, that's properly {flavor.name}! That'll be {source(bowl, flavor, today)}.",
@@ -84,6 +85,10 @@ fn phrasings(remark: Remark, bowl: Stew, today: Size) -> List<Text> {
       "Something's turned bitter. I'd say {source(bowl, :bitter, today)}.",
     ]
     :burnt => ["It's burnt.", "It tastes of the bottom of the pot, and the chimney too."]
+    // Someone who has just praised an ingredient has to say which of it is raw.
+    :raw(ingredient) if spoken.has(:favorite(ingredient)) => [
+      "But you can't serve {raw_source(bowl, ingredient, today)} raw like this!",
+    ]
     :raw(ingredient) => [
       "I've just bitten into raw {ingredient.name}!",
       "You can't serve {ingredient.name} raw like this!",
@@ -189,13 +194,7 @@ pub fn comment(guest: Guest, bowl: Stew, today: Size, turn: Size) -> Text {
   spoken = spoken_remarks(guest, bowl)
   var speech = ""
   for at, remark in spoken {
-    // Someone who has just praised an ingredient has to say which of it is raw.
-    ways: List<Text> = if remark is :raw(ingredient) and spoken.has(:favorite(ingredient)) {
-      ["But you can't serve {raw_source(bowl, ingredient, today)} raw like this!"]
-    } else {
-      phrasings(remark, bowl, today)
-    }
-
+    ways = phrasings(remark, spoken, bowl, today)
     speech += "{ways[(today + turn + at) % ways.size]} "
   }
 

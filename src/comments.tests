@@ -142,7 +142,7 @@ test "a guest only says that there's none of something if there's none" {
     bowl = random_bowl(edit rng)
     for remark in verdict.remarks(Guest.all[rng.below(Guest.all.size)], bowl) {
       if has_none(bowl, remark) == false {
-        untrue.extend(phrasings(remark, bowl, 4).filter(way => denies_outright(way)))
+        untrue.extend(phrasings(remark, [remark], bowl, 4).filter(way => denies_outright(way)))
       }
     }
   }
