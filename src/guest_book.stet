@@ -16,6 +16,8 @@ pub GuestBook is Json
 
 pub fn GuestBook.new() -> GuestBook { GuestBook {} }
 
+pub fn GuestBook.has_been_served(self, guest: Guest) -> Bool { @entries.has(guest) }
+
 pub fn GuestBook.delights(self, guest: Guest) -> Delights { @entries.get(guest) else 0 }
 
 pub fn GuestBook.has_keepsake(self, guest: Guest) -> Bool {

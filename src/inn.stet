@@ -142,7 +142,7 @@ pub fn Inn.invite(edit self, host: Guest, weekday: Weekday) -> Feast {
 
   day = week.next(weekday, @day)
   price = @feast_price()
-  if not @book.entries.has(host) { fail Refusal.never_served(host) }
+  if not @book.has_been_served(host) { fail Refusal.never_served(host) }
   if @diary.value.feast_of(host) is not none { fail Refusal.already_booked(host) }
   if day == @day + 1 { fail Refusal.too_soon }
   if @host_on(day) is not none { fail Refusal.day_taken(weekday) }

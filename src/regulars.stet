@@ -42,7 +42,7 @@ fn row(name: Str, cells: [Str], mark: Str) -> Text {
 // Gran noted what each guest loves. The player learns the rest by serving them.
 fn guest_row(book: GuestBook, guest: Guest) -> Text {
   wants = tastes(guest)
-  if not book.entries.has(guest) {
+  if not book.has_been_served(guest) {
     return row(guest.label, [wants.loves.name, "?", "?", "?"], "")
   }
 
@@ -53,7 +53,7 @@ fn guest_row(book: GuestBook, guest: Guest) -> Text {
 // One line for the morning's news.
 pub fn liking(book: GuestBook, guest: Guest) -> Text {
   wants = tastes(guest)
-  if not book.entries.has(guest) { return "{wants.loves.name}, says Gran's book" }
+  if not book.has_been_served(guest) { return "{wants.loves.name}, says Gran's book" }
   "{wants.loves.name}, {wants.thickness.name}, {wants.favorite.name}; not {wants.hates.name}"
 }
 

@@ -15,7 +15,7 @@ const beyond_any_game = 10_000_000_000
 // The types check a booking's day. Keepsakes stay, so it cost today's price or an earlier one.
 fn could_be_booked(feast: Feast, inn: Inn) -> Bool {
   prices = List.filled_by(inn.book.keepsakes() + 1, keepsakes => diary.price(keepsakes))
-  inn.book.entries.has(feast.host) and prices.has(feast.paid)
+  inn.book.has_been_served(feast.host) and prices.has(feast.paid)
 }
 
 fn could_be_played(inn: Inn) -> Bool {

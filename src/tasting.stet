@@ -58,7 +58,7 @@ fn key(favorite: Ingredient?) -> Text {
 // A favorite is a secret until its guest has been served.
 fn known_favorite(inn: Inn, chosen: Guest?) -> Ingredient? {
   guest = try chosen
-  if inn.book.entries.has(guest) { tastes(guest).favorite } else { none }
+  if inn.book.has_been_served(guest) { tastes(guest).favorite } else { none }
 }
 
 // `trial` is today as it would go with the doors open.
