@@ -50,7 +50,7 @@ fn hours_in_the_pot(ingredient: Ingredient, heat: Heat, stage: Stage) -> Int {
   stewing.add(ingredient, 1, 1)
   while stewing.stew.batches.any(batch => batch.day == 1 and Int(batch.stage()) < Int(stage)) {
     is_open = 6 <= (6 + hours) % 24 < 22
-    _ = hearth.burn_for_an_hour(edit stewing, if is_open { heat } else { :embers })
+    _ = hearth.pass_an_hour(edit stewing, if is_open { heat } else { :embers })
     hours += 1
   }
 

@@ -40,8 +40,8 @@ pub table firewood(heat: Heat) -> Size {
 
 claim firewood(:embers) == 0 and firewood(:simmer) == 5 and firewood(:boil) == 12
 
-// Returns whether the stew caught.
-pub fn burn_for_an_hour(edit pot: Pot, heat: Heat) -> Bool {
+// Cooks the stew for an hour, and burns it too if it catches. Returns whether it did.
+pub fn pass_an_hour(edit pot: Pot, heat: Heat) -> Bool {
   claim result == catches(old pot.stew, heat)
   claim has_stewed(old pot.stew, pot.stew, heat, hours: 1, burning: if result { 1 } else { 0 })
   claim every ingredient: Ingredient {
@@ -63,6 +63,6 @@ pub fn pass_the_night(edit pot: Pot) {
   for hour in closing_time..24 + dawn {
     invariant has_stewed(old pot.stew, pot.stew, :embers, hour - closing_time, burning: 0)
 
-    _ = burn_for_an_hour(edit pot, :embers)
+    _ = pass_an_hour(edit pot, :embers)
   }
 }

@@ -1,13 +1,13 @@
 import ./pot { Batch, kilogram, liter }
 
-fn burn(edit stewing: Pot, hours: Int, heat: Heat) {
-  for _ in 0..hours { _ = burn_for_an_hour(edit stewing, heat) }
+fn pass_hours(edit stewing: Pot, hours: Int, heat: Heat) {
+  for _ in 0..hours { _ = pass_an_hour(edit stewing, heat) }
 }
 
 fn with_barley(kilograms: Int) -> Pot {
   var stewing = Pot.inherited()
   stewing.add(:barley, kilograms * kilogram, 1)
-  burn(edit stewing, 14, :embers)
+  pass_hours(edit stewing, 14, :embers)
   stewing
 }
 
@@ -22,9 +22,9 @@ test "the thicker the stew, the less heat it can take" {
 test "a burnt taste stays, and can only be thinned" {
   var stewing = with_barley(2)
   expect taste.burnt(stewing.stew) == 0
-  burn(edit stewing, 10, :boil)
+  pass_hours(edit stewing, 10, :boil)
   expect taste.burnt(stewing.stew) == 16
-  burn(edit stewing, 48, :embers)
+  pass_hours(edit stewing, 48, :embers)
   expect taste.burnt(stewing.stew) == 17
   stewing.pour(15 * liter)
   expect taste.burnt(stewing.stew) == 10
@@ -39,7 +39,7 @@ test "a dry stew burns on any fire but embers, however thin it is" {
 
 test "a burn marks what was in the pot then, and nothing that goes in later" {
   var stewing = with_barley(2)
-  burn(edit stewing, 3, :boil)
+  pass_hours(edit stewing, 3, :boil)
   stewing.add(:carrots, kilogram, 2)
   pass_the_night(edit stewing)
   expect stewing.stew.batches.map(batch => batch.scorched) == [3, 3, 3, 3, 3, 3, 3, 0]

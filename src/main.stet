@@ -36,8 +36,8 @@ claim never uses game.respond except [carry_out]
 claim before game.respond(_, order) { last command.parse returned parsed and parsed == order }
 
 // Every hour of cooking is one that may burn the stew, and nothing else burns it.
-claim never uses Pot.cook_for_an_hour except [hearth.burn_for_an_hour]
-claim never uses Pot.scorch except [hearth.burn_for_an_hour]
+claim never uses Pot.cook_for_an_hour except [hearth.pass_an_hour]
+claim never uses Pot.scorch except [hearth.pass_an_hour]
 
 fn show(text: Str) {
   for line in text.lines() { Console.print(line) }

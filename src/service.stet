@@ -231,7 +231,7 @@ pub fn run(edit pot: Pot, heat: Heat, expected: [Guest], host: Guest?) -> Servic
       if guest.hour == hour { service.receive(guest, edit pot) }
     }
 
-    caught = hearth.burn_for_an_hour(edit pot, heat)
+    caught = hearth.pass_an_hour(edit pot, heat)
     if caught and service.caught_at is none { service.caught_at = hour }
   }
 
