@@ -133,8 +133,15 @@ pub fn thickness(stew: Stew) -> Thickness {
   }
 }
 
-// How much of the stew's weight is at this stage, in percent.
-pub fn percent_at(stew: Stew, stage: Stage) -> Int {
-  100 * stew.batches.sum(batch => if batch.stage() == stage { batch.amount } else { 0 })
-    / stew.weight()
+// The weight that's at this stage, of the `only` ingredient or else of them all.
+pub fn amount_at(stew: Stew, stage: Stage, only: Ingredient? = none) -> Int {
+  stew.batches.sum(batch => {
+    is_counted = (only is none or only == batch.ingredient) and batch.stage() == stage
+    if is_counted { batch.amount } else { 0 }
+  })
+}
+
+// The same in percent of the stew's weight, rounded down.
+pub fn percent_at(stew: Stew, stage: Stage, only: Ingredient? = none) -> Int {
+  100 * amount_at(stew, stage, only) / stew.weight()
 }

@@ -42,7 +42,7 @@ fn chart(samples: [Sample], favorite: Ingredient? = none) -> Text {
     text += row(
       ware.name,
       samples,
-      sample => "{verdict.percent_of(sample.stew, ware, :tender)}%   ",
+      sample => "{taste.percent_at(sample.stew, :tender, only: ware)}%   ",
     )
   }
 

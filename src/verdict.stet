@@ -1,6 +1,6 @@
 // What a guest makes of a bowl. Nothing here can see anything but the guest and the bowl.
 import ./guests { Guest, tastes }
-import ./pantry { Ingredient, Stage }
+import ./pantry { Ingredient }
 import ./pot { Stew, weight_of }
 import ./taste { Flavor }
 
@@ -57,17 +57,6 @@ pub table overpowering(flavor: Flavor) -> Int {
 // The percent of a bowl that has to be a guest's favorite, tender, for it to count.
 pub const favorite_percent = 3
 
-fn amount_where(bowl: Stew, ingredient: Ingredient, stage: Stage) -> Int {
-  bowl.batches.sum(batch => {
-    if batch.ingredient == ingredient and batch.stage() == stage { batch.amount } else { 0 }
-  })
-}
-
-// By weight, rounded down.
-pub fn percent_of(bowl: Stew, ingredient: Ingredient, stage: Stage) -> Int {
-  100 * amount_where(bowl, ingredient, stage) / bowl.weight()
-}
-
 pub fn is_undercooked(bowl: Stew) -> Bool {
   // A bowl counts as raw once a twentieth of it is.
   spec raw = bowl.batches.sum(batch => if batch.stage() == :raw { batch.amount } else { 0 })
@@ -86,7 +75,7 @@ pub fn common_remarks(bowl: Stew) -> List<Remark> {
   var remarks = List<Remark>()
   if is_burnt(bowl) { remarks.push(:burnt) }
   if is_undercooked(bowl) {
-    rawest = Ingredient.all.max_by(ingredient => amount_where(bowl, ingredient, :raw))
+    rawest = Ingredient.all.max_by(ingredient => taste.amount_at(bowl, :raw, only: ingredient))
     remarks.push(:raw(rawest else panic("there are ingredients")))
   }
 
@@ -101,7 +90,7 @@ pub fn common_remarks(bowl: Stew) -> List<Remark> {
   if taste.percent_at(bowl, :tender) < 6 { remarks.push(:nothing_to_chew) }
   if taste.level(bowl, :savory) >= strong { remarks.push(:rich) }
 
-  melted = Ingredient.all.count(each => percent_of(bowl, each, :dissolved) >= 1)
+  melted = Ingredient.all.count(each => taste.percent_at(bowl, :dissolved, only: each) >= 1)
   if melted >= 6 { remarks.push(:deep) }
 
   remarks
@@ -115,7 +104,7 @@ fn has_enough_of(bowl: Stew, favorite: Ingredient) -> Bool {
 
   claim result == (100 * tender >= 3 * weight_of(bowl))
 
-  percent_of(bowl, favorite, :tender) >= favorite_percent
+  taste.percent_at(bowl, :tender, only: favorite) >= favorite_percent
 }
 
 // What only someone of these tastes would say of it.
@@ -180,7 +169,7 @@ fn personal_remarks(guest: Guest, bowl: Stew) -> List<Remark> {
 pub fn remarks(guest: Guest, bowl: Stew) -> List<Remark> {
   // The figure that `taste` shows for a favorite says whether it counts.
   spec favorite = tastes(guest).favorite
-  claim result.has(:favorite(favorite)) == (percent_of(bowl, favorite, :tender) >= 3)
+  claim result.has(:favorite(favorite)) == (taste.percent_at(bowl, :tender, only: favorite) >= 3)
 
   personal_remarks(guest, bowl) + common_remarks(bowl)
 }

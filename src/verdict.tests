@@ -1,4 +1,5 @@
 import random
+import ./pantry { Stage }
 import ./plain_verdict
 import ./pot { Batch, bowl_size, gram }
 
