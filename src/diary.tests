@@ -1,4 +1,5 @@
-// Whole games with many feasts, compared with a ledger that's kept from the ticket's words.
+// Whole games with many feasts, compared with a plain ledger. It follows the rules of feasts in
+// README.md and NOTES.md, and writes their figures and replies out again, apart from the code.
 import random
 import ./careless
 import ./game
