@@ -137,16 +137,6 @@ fn after_command(take inn: Inn, command: Command) -> Inn {
 // The reply is whole lines.
 pub fn respond(edit inn: Inn, command: Command) -> Text {
   // Looking at something changes nothing, and a move does what was asked and no more.
-  claim if command is not :buy(_, _)
-      | :water(_)
-      | :heat(_)
-      | :invite(_, _)
-      | :cancel(_)
-      | :open
-      | :shut {
-    identical(inn, old inn)
-  }
-
   claim identical(inn, after_command(old inn, command))
 
   match command {

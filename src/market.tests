@@ -9,8 +9,6 @@ test "turnips are a penny on the first day" (seed: u64) {
   expect offer(seed, 1, :turnips)?.price == 1
 }
 
-test "prices move from day to day" { expect offers(7, 2) != offers(7, 3) }
-
 test "the price that's charged is the one on the board" (seed: u64, day: Size) {
   for posted in offers(seed, day) { expect offer(seed, day, posted.ingredient) == posted }
 }

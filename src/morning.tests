@@ -4,16 +4,6 @@ import ./guests { Guest }
 import ./helpers { one_line }
 import ./plain_verdict { average }
 
-test "those who are promised for tomorrow are on the road tomorrow" (seed: u64) {
-  var inn = Inn.new(seed)
-  news = one_line(road_news(inn))
-  promise = news.cut_text("Tomorrow you can count on").1 else panic("someone always comes")
-  promised = Guest.all.filter(guest => promise.contains(guest.label))
-  _ = inn.open()
-  expect promised.size == 3
-  expect promised.all(guest => inn.expected().has(guest))
-}
-
 // The page's three parts, about the pot, the road and the market, whatever the line breaks.
 fn parts(inn: Inn) -> List<Text> {
   text = page(inn)

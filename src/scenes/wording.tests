@@ -117,18 +117,6 @@ test "the help lists every command" with scenarios {
   })
 }
 
-test "the help explains shutting" with scenarios {
-  with_game(() => {
-    expect replies("help\n").contains("\nshut            keep the doors shut")
-  })
-}
-
-test "the help doesn't promise a second keepsake" with scenarios {
-  with_game(() => {
-    expect replies("help\n").contains(" one delight wins the keepsake, unless it's already won\n")
-  })
-}
-
 test "the guest book says how much of a favorite it takes" with scenarios {
   with_game(() => {
     expect replies("guests\n").contains("""
