@@ -85,6 +85,19 @@ test "the first morning" with scenarios {
   })
 }
 
+const readme: Str = embed "../README.md"
+
+// Its first block of text is what's typed, and the others are parts of what's printed.
+test "the first day in README.md runs as shown" with scenarios {
+  with_game(() => {
+    blocks = readme.split_text("```text\n").list()[1..].map(rest => "{rest.cut_text("```").0}")
+    expect blocks.size > 1 and readme.contains("tmp/main my-inn --seed 7\n")
+
+    printed = replies(blocks[0], args: "my-inn --seed 7")
+    for shown in blocks[1..] { expect printed.contains(shown) }
+  })
+}
+
 test "each line is answered before the next is typed" with scenarios {
   with_game(() => {
     player = start_command("")
