@@ -100,8 +100,8 @@ test "a day is sixteen hours at the chosen heat, and eight on embers, open or sh
   expect inn.pot.stew.batches.last()?.cooked == by_dawn
 }
 
-// A day and a night as NOTES.md gives them, written plainly. Returns the bowls that are served,
-// and the hour at which the stew first burns.
+// A day and a night as README.md and NOTES.md give them, written plainly. Returns the bowls that
+// are served, and the hour at which the stew first burns.
 fn plain_day(edit stewing: Pot, inn: Inn, is_shut: Bool) -> (List<Stew>, Int?) {
   travelers = road.travelers(inn.seed, inn.day, inn.renown)
   expected = Guest.all.filter(each => travelers.has(each) or careless.is_host(inn, each, inn.day))

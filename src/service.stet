@@ -12,7 +12,7 @@ pub data Visit { guest: Guest, bowls: List<Stew> } where bowls.size >= 1
 
 pub fn Visit.verdict(self) -> Verdict { verdict.judge(@guest, @bowls[0]) }
 
-// The prices in NOTES.md, written apart from the table that the code reads.
+// The prices in README.md, written apart from the table that the code reads.
 spec fn owed_for(visit: Visit) -> Int {
   visit.bowls.size * match verdict.judge(visit.guest, visit.bowls[0]) {
     :disgusted => 1
