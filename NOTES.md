@@ -63,6 +63,8 @@ None.
   of that give most.
 - A complaint of raw food names a day only if the guest also praises that ingredient aloud. It's the
   day that most of the raw part is from, or the oldest on a tie.
+- Shutting doesn't put off tomorrow's prices or travelers. They go by the day, and the number of
+  parties by renown.
 - The guest book shows only what a guest loves until they've been served.
 - Renown starts at 20 and follows recent verdicts, and a party that's turned away counts as
   disgusted. Delighting everyone never lowers it, and disgusting everyone never raises it. Rounding

@@ -89,9 +89,10 @@ These hold after every move that finishes, on any day of any game.
 - **Money** adds up. A purchase costs the day's price, and is refused only if it isn't for sale,
   won't fit or costs more than you have. A party pays 1d, 2d, 3d, 4d or 6d a bowl, by the verdict on
   its first, and you get all of it. You can always open on embers, and are never in debt.
-- **Guests** come in three parties a day, and one more for each 20 points of renown. None goes short
-  while the pot can spare a bowl. A keepsake comes at a guest's third delight and at no other time,
-  and a delight at a feast counts as three.
+- **Guests** come on an open day in three parties, and one more for each 20 points of renown. A
+  feast's host comes too, if not among them. Nobody goes short while the pot can spare a bowl. A
+  keepsake comes at a guest's third delight and at no other time, and a delight at a feast counts
+  as three.
 - **A verdict** depends only on the guest and the bowl. A raw or burnt bowl leaves a guest
   unimpressed or disgusted. Nobody is delighted if they don't notice what they love, or if what they
   hate is strong. A bowl with no fault delights a guest if it's just what they want.
